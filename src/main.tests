@@ -1,0 +1,86 @@
+// These tests run the real main on a simulated network and clock.
+import json
+import server/scenarios { checkpoint, send_sigterm, udp_connect_to, write_bytes }
+import ./reply { LampReport, Reply }
+
+with scenarios
+
+fn with_room(flags: List<Text> = [], scenario: fn()) {
+  var settings: List<Text> = ["--listen", "127.0.0.1:8090", "--lamps", "3"]
+  settings.extend(flags)
+  scenarios.run(main, settings: settings.map(word => word[..]), () => {
+    udp_connect_to("app", 8090)
+    scenario()
+  })
+}
+
+// Returns the reply, which is empty if there's none.
+fn send(datagram: [u8], caller: Str = "app") -> Text {
+  write_bytes(caller, datagram, 1s).bytes().utf8_lossy()
+}
+
+fn ask(datagram: Str, caller: Str = "app") -> Reply {
+  json.try_decode<Reply>(send(datagram, caller)) else panic("a request gets a reply")
+}
+
+fn reports(datagram: Str) -> List<LampReport> {
+  ask(datagram).lamps else panic("the reply reports on lamps")
+}
+
+test "a new room's lamps are off" {
+  with_room(() => {
+    lamps = reports(`{"op":"status"}`)
+    expect lamps.map(report => report.lamp) == [1, 2, 3]
+    expect lamps.all(report => report.requested.brightness == 0)
+  })
+}
+
+test "chosen lamps are reported in order, once each" {
+  with_room(() => {
+    expect reports(`{"op":"status","lamps":[3,1,3]}`).map(report => report.lamp) == [1, 3]
+    expect reports(`{"op":"status","lamps":[]}`).is_empty()
+  })
+}
+
+test "a reply has its request's id, even if that's refused" {
+  with_room(() => {
+    expect ask(`{"id":7,"op":"status"}`).id == 7
+    expect ask(`{"id":8,"op":"dance"}`).id == 8
+    expect send(`{"id":9,"op":"status","lamps":[4]}`)
+      == `{"id":9,"ok":false,"error":{"code":"unknown_lamp","message":"there's no lamp 4"}}`
+  })
+}
+
+test "a misspelled field is refused, and not taken to mean every lamp" {
+  with_room(() => {
+    expect ask(`{"op":"status","lamp":1}`).error?.code == :bad_request
+  })
+}
+
+test "a datagram that isn't a request gets no reply" {
+  with_room(() => {
+    expect send([0, 1, 255]) == ""
+    expect send(`{"op":"status"`) == ""
+    expect send(send(`{"op":"dance"}`)) == ""
+    expect send(`{"op":"status"}`.pad_end(4097)) == ""
+    expect ask(`{"op":"status"}`.pad_end(4096)).ok
+  })
+}
+
+test "only callers on a local network are served" {
+  for local in ["127.0.0.1", "192.168.1.20", "::1", "fe80::1", "::ffff:10.0.0.1"] {
+    expect addr.parse(local) is some(address) and is_served(address)
+  }
+
+  for public in ["8.8.8.8", "::ffff:8.8.8.8", "2a00::1"] {
+    expect addr.parse(public) is some(address) and not is_served(address)
+  }
+}
+
+test "the server stops cleanly when it's told to" {
+  with_room(() => {
+    since = checkpoint()
+    send_sigterm()
+    expect since.exit_codes() == [0]
+  })
+}

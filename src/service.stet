@@ -1,0 +1,38 @@
+// Carries out requests on the room that all callers share. Each runs on a draft of the state, so
+// one that's refused or panics changes nothing.
+import json
+import shared_state { SharedState }
+import ./reply { Reply }
+import ./request { Command }
+import ./room { Room }
+
+pub shared port Shared = SharedState<State>
+
+pub type State { room: Room }
+
+pub fn new(take room: Room) -> SharedState<State> { shared_state.new(State { room }) }
+
+// Returns the reply to a datagram. Only requests get one, since two servers that replied to each
+// other's errors would never stop.
+pub fn respond(datagram: [u8]) -> Text? {
+  (id, answer) = match request.parse(datagram) {
+    :valid(id, command) => (id, run(command))
+    :invalid(id, reason) => (id, reply.problem(:bad_request, reason))
+    :not_a_request => return none
+  }
+
+  json.encode(Reply { ..answer, id })
+}
+
+fn run(command: Command) -> Reply {
+  shared_state.read(Shared, state => describe(state.room, command)) catch refusal {
+    reply.refused(refusal)
+  }
+}
+
+// Reports on the part of the room that a command is about.
+fn describe(room: Room, command: Command) -> Reply {
+  match command {
+    :status(selection) => reply.lamps(room, room.select(selection.lamps))
+  }
+}

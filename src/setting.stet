@@ -1,0 +1,12 @@
+// What a caller asks of a lamp.
+import ./color { Color }
+
+pub const full_brightness = 10_000
+
+// Hundredths of a percent of the light that the lamps are rated for in a color.
+pub type Brightness = Int where 0 <= it <= full_brightness
+
+pub data Setting { color: Color, brightness: Brightness }
+
+// A new lamp is off, and comes on in warm white.
+pub const initial: Setting = Setting { color: Color { x: 4599, y: 4106 }, brightness: 0 }
