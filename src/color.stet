@@ -7,3 +7,12 @@ pub type Coordinate = Int where 0 <= it <= scale
 
 // A color, apart from how bright it is.
 pub data Color { x: Coordinate, y: Coordinate }
+
+pub fn distance_squared(a: Color, b: Color) -> Int {
+  (a.x - b.x) * (a.x - b.x) + (a.y - b.y) * (a.y - b.y)
+}
+
+// Twice the signed area of the triangle. It's positive if `c` is left of the line from `a` to `b`.
+pub fn turn(a: Color, b: Color, c: Color) -> Int {
+  (b.x - a.x) * (c.y - a.y) - (b.y - a.y) * (c.x - a.x)
+}

@@ -1,0 +1,44 @@
+// Which colors the emitters can mix. Heat and age change an emitter's strength and not its color,
+// so this is the same for every lamp.
+import ./color { Color, distance_squared, turn }
+import ./emitter { Emitter }
+
+const red: Color = Emitter.red.color
+const green: Color = Emitter.green.color
+const blue: Color = Emitter.blue.color
+
+// Both whites lie inside the triangle of the other three, so they add brightness but no colors.
+pub fn is_reachable(wanted: Color) -> Bool {
+  turn(red, green, wanted) >= 0 and turn(green, blue, wanted) >= 0 and turn(blue, red, wanted) >= 0
+}
+
+claim every each: Emitter { is_reachable(each.color) }
+
+// Returns the reachable color that's nearest on the xy diagram, give or take rounding.
+pub fn nearest(wanted: Color) -> Color {
+  claim is_reachable(result)
+  claim (result == wanted) == is_reachable(wanted)
+
+  if is_reachable(wanted) { return wanted }
+  var best = red
+  for (start, end) in [(red, green), (green, blue), (blue, red)] {
+    (x, y) = nearest_on_edge(wanted, start, end)
+
+    // Rounding may have left that point just outside, so try each way of rounding it.
+    for (right, up) in [(0, 0), (1, 0), (0, 1), (1, 1)] {
+      candidate = Color { x: x + right, y: y + up }
+      is_nearer = distance_squared(candidate, wanted) < distance_squared(best, wanted)
+      if is_nearer and is_reachable(candidate) { best = candidate }
+    }
+  }
+
+  best
+}
+
+// The coordinates are rounded down.
+fn nearest_on_edge(wanted: Color, start: Color, end: Color) -> (Int, Int) {
+  (run, rise) = (end.x - start.x, end.y - start.y)
+  whole = distance_squared(start, end)
+  along = ((wanted.x - start.x) * run + (wanted.y - start.y) * rise).clamp(0, whole)
+  (start.x + (run * along).floor_div(whole), start.y + (rise * along).floor_div(whole))
+}

@@ -1,0 +1,22 @@
+test "a color beyond a corner becomes that emitter's" {
+  expect nearest(Color { x: 743, y: 8338 }) == green
+  expect nearest(Color { x: 7347, y: 2653 }) == red
+  expect nearest(Color { x: 0, y: 0 }) == blue
+}
+
+test "a spectral cyan lands between green and blue" {
+  cyan = Color { x: 454, y: 2950 }
+  expect not is_reachable(cyan)
+  expect nearest(cyan) == Color { x: 1486, y: 2897 }
+}
+
+test "no point on the gamut's edge is noticeably nearer" (wanted: Color) {
+  found = F64(distance_squared(nearest(wanted), wanted)).sqrt()
+  for (start, end) in [(red, green), (green, blue), (blue, red)] {
+    for step in 0..=500 {
+      x = F64(start.x) + F64((end.x - start.x) * step) / 500.0
+      y = F64(start.y) + F64((end.y - start.y) * step) / 500.0
+      expect found <= (x - F64(wanted.x)).hypot(y - F64(wanted.y)) + 1.5
+    }
+  }
+}
