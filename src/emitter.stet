@@ -1,10 +1,27 @@
 // The five kinds of emitter that every lamp has.
+import arrays
 import ./color { Color }
 
-pub table Emitter | color: Color {
-  red             | Color { x: 7006, y: 2993 }
-  green           | Color { x: 1700, y: 7000 }
-  blue            | Color { x: 1355, y: 399 }
-  warm_white      | Color { x: 4599, y: 4106 }
-  cool_white      | Color { x: 3135, y: 3237 }
+// `lumens` and `milliwatts` are at full drive, for a typical emitter that's new and at 25 °C.
+pub table Emitter | color: Color               | lumens: Int | milliwatts: Int {
+  red             | Color { x: 7006, y: 2993 } | 180         | 3000
+  green           | Color { x: 1700, y: 7000 } | 400         | 3500
+  blue            | Color { x: 1355, y: 399 }  | 45          | 2500
+  warm_white      | Color { x: 4599, y: 4106 } | 600         | 5500
+  cool_white      | Color { x: 3135, y: 3237 } | 650         | 5500
 }
+
+// How much light an emitter gives at full drive, as X + Y + Z in hundredths of a lumen. Unlike
+// lumens alone, that's the weight with which it pulls a mix toward its own color.
+pub type Strength = Int where 1 <= it <= 300_000
+
+pub const strength_per_lumen = 100
+
+// In the order of `Emitter.all`.
+pub type Strengths = [Strength; 5]
+
+pub fn Emitter.typical_strength(self) -> Strength {
+  @lumens * strength_per_lumen * color.scale / @color.y
+}
+
+pub const typical: Strengths = arrays.filled_by(index => Emitter.all[index].typical_strength())

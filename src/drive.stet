@@ -1,0 +1,47 @@
+// Drive levels, and the light and the heat that come of them.
+import arrays
+import ./color { Color }
+import ./emitter { Emitter, Strengths }
+
+pub const full_level = 65_535
+
+// An emitter's 16-bit duty cycle.
+pub type Level = Int where 0 <= it <= full_level
+
+pub const whole = 1_000_000
+
+// Millionths.
+pub type Fraction = Int where 0 <= it <= whole
+
+// The levels are in the order of `Emitter.all`.
+pub data Drive { levels: [Level; 5] }
+
+pub const dark: Drive = Drive { levels: [0; 5] }
+
+pub fn Drive.level(self, of: Emitter) -> Level { @levels[Int(of)] }
+
+// Dims every emitter by the same fraction, which keeps the color.
+pub fn Drive.dimmed(self, fraction: Fraction) -> Drive {
+  Drive { levels: arrays.map(@levels, level => Level(level * fraction / whole)) }
+}
+
+// The power that's drawn, in milliwatts times `full_level` so that it's exact.
+pub fn Drive.load(self) -> Int { Emitter.all.sum(each => @level(each) * each.milliwatts) }
+
+pub fn Drive.milliwatts(self) -> Int { @load() / full_level }
+
+pub fn Drive.millilumens(self, strengths: Strengths) -> Int {
+  luminance = Emitter.all.sum(each => @weight(each, strengths) * each.color.y)
+  luminance / (full_level * emitter.strength_per_lumen * color.scale / 1000)
+}
+
+// The color that a meter would read, which is none in the dark.
+pub fn Drive.color(self, strengths: Strengths) -> Color? {
+  total = Emitter.all.sum(each => @weight(each, strengths))
+  if total == 0 { return none }
+  x = Emitter.all.sum(each => @weight(each, strengths) * each.color.x)
+  y = Emitter.all.sum(each => @weight(each, strengths) * each.color.y)
+  Color { x: (x + total / 2) / total, y: (y + total / 2) / total }
+}
+
+fn Drive.weight(self, of: Emitter, strengths: Strengths) -> Int { @level(of) * strengths[Int(of)] }

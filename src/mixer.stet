@@ -1,0 +1,46 @@
+// Solves for the drive levels that make a color.
+//
+// Five emitters can mix a color in many ways, and a lamp uses the one that gives the most light.
+// That's a linear program with two equations, one for x and one for y. Its optimum has a simple
+// shape: draw a line through two emitters, drive those on the color's side of it in full, leave
+// those on the other side off, and use the two to balance the mix. No three emitters are in line,
+// so there's just one optimum, and it moves smoothly as the color and the strengths change.
+import ./color { Color, turn }
+import ./drive { Drive, full_level }
+import ./emitter { Emitter, Strengths }
+import ./gamut
+
+pub fn brightest(wanted: Color, strengths: Strengths) -> Drive {
+  require gamut.is_reachable(wanted)
+
+  for first in Emitter.all {
+    for second in Emitter.all {
+      if balanced_by(first, second, wanted, strengths) is some(found) { return found }
+    }
+  }
+
+  panic("some pair of emitters balances any reachable color")
+}
+
+// Drives the emitters to the left of the line from `first` to `second` in full, and solves for
+// those two by Cramer's rule. Returns none if the color isn't on that side, or they can't do it.
+fn balanced_by(first: Emitter, second: Emitter, wanted: Color, strengths: Strengths) -> Drive? {
+  determinant = turn(first.color, second.color, wanted)
+  if determinant <= 0 { return none }
+
+  var mix = drive.dark, first_needed = 0, second_needed = 0
+  for other in Emitter.all {
+    if turn(first.color, second.color, other.color) <= 0 { continue }
+    mix.levels[Int(other)] = full_level
+    first_needed += strengths[Int(other)] * turn(second.color, other.color, wanted)
+    second_needed += strengths[Int(other)] * turn(other.color, first.color, wanted)
+  }
+
+  mix.levels[Int(first)] = try level_for(first_needed, strengths[Int(first)] * determinant)
+  mix.levels[Int(second)] = try level_for(second_needed, strengths[Int(second)] * determinant)
+  mix
+}
+
+fn level_for(needed: Int, available: Int) -> drive.Level? {
+  if 0 <= needed <= available { needed * full_level / available } else { none }
+}
