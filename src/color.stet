@@ -16,3 +16,9 @@ pub fn distance_squared(a: Color, b: Color) -> Int {
 pub fn turn(a: Color, b: Color, c: Color) -> Int {
   (b.x - a.x) * (c.y - a.y) - (b.y - a.y) * (c.x - a.x)
 }
+
+pub fn from_xy(x: F64, y: F64) -> Color { Color { x: to_coordinate(x), y: to_coordinate(y) } }
+
+fn to_coordinate(value: F64) -> Coordinate {
+  (value * F64(scale)).round().to_int(0, scale) else panic("a coordinate is from 0 to 1")
+}

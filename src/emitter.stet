@@ -1,5 +1,6 @@
 // The five kinds of emitter that every lamp has.
 import arrays
+import random
 import ./color { Color }
 
 // `lumens` and `milliwatts` are at full drive, for a typical emitter that's new and at 25 °C.
@@ -20,7 +21,14 @@ pub const strength_per_lumen = 100
 // In the order of `Emitter.all`.
 pub type Strengths = [Strength; 5]
 
-pub fn Emitter.typical_strength(self) -> Strength {
+// How strong an emitter came out of the factory, in thousandths of a typical one.
+pub type Grade = Int where 950 <= it <= 1050
+
+pub fn random_grade(edit rng: random.Rng) -> Grade { 950 + rng.below(101) }
+
+pub fn Emitter.strength(self, grade: Grade) -> Strength { @typical_strength() * grade / 1000 }
+
+fn Emitter.typical_strength(self) -> Strength {
   @lumens * strength_per_lumen * color.scale / @color.y
 }
 

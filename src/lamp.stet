@@ -1,8 +1,58 @@
-// One lamp.
-import ./setting { Setting }
+// One lamp: what it was asked for, the state of its hardware, and the light that results.
+import arrays
+import random
+import ./color { Color }
+import ./dimmer { Limit }
+import ./drive { Drive }
+import ./emitter { Emitter, Grade, Strengths }
+import ./gamut
+import ./setting { Setting, full_brightness }
 
-pub type Lamp { setting: Setting = setting.initial }
+// A color that's further than this from its aim, 0.001 on the xy diagram, is visibly another one.
+const color_tolerance = 10
 
-pub fn Lamp.new() -> Lamp { Lamp {} }
+pub type Lamp { grades: [Grade; 5], setting: Setting = setting.initial }
+
+// What a lamp is actually producing. `brightness` is on the scale of a Setting's.
+pub data Light {
+  drive: Drive,
+  color: Color?,
+  brightness: Int,
+  millilumens: Int,
+  is_approximated: Bool,
+  limit: Limit?,
+}
+
+pub fn Lamp.new(edit rng: random.Rng) -> Lamp {
+  Lamp { grades: arrays.filled_by(_ => emitter.random_grade(edit rng)) }
+}
 
 pub fn Lamp.requested(self) -> Setting { @setting }
+
+pub fn Lamp.request(edit self, wanted: Setting) { @setting = wanted }
+
+pub fn Lamp.light(self) -> Light {
+  claim if not gamut.is_reachable(@requested().color) { result.is_approximated }
+
+  aim = @setting
+  solution = dimmer.solve(aim, @strengths())
+  made = solution.drive.color(@strengths())
+  millilumens = solution.drive.millilumens(@strengths())
+  rated = dimmer.rated_millilumens(aim.color)
+
+  // Close to darkness, whole drive levels are too coarse to mix even a reachable color.
+  is_off_color = made is some(seen)
+    and color.distance_squared(seen, aim.color) > color_tolerance * color_tolerance
+  Light {
+    drive: solution.drive,
+    color: made,
+    brightness: (millilumens * full_brightness + rated / 2) / rated,
+    millilumens,
+    is_approximated: is_off_color or not gamut.is_reachable(@requested().color),
+    limit: solution.limit,
+  }
+}
+
+fn Lamp.strengths(self) -> Strengths {
+  arrays.filled_by(index => Emitter.all[index].strength(@grades[index]))
+}

@@ -13,6 +13,7 @@ import ./service { Shared }
 data Options is cli.Cli {
   listen: net.Address,   // where callers send their requests
   lamps: LampCount = 6,  // how many lamps the room has
+  seed: Int = 1,         // picks the strengths of their emitters
 }
 
 data Datagram { sender: net.Peer, bytes: List<u8> }
@@ -58,7 +59,7 @@ fn main() -> u8 {
   port = LocalPort.of_socket(socket) else panic("an open UDP socket has a port")
   Console.line("listening on {options.listen.line_with_port(port)}")
 
-  with Shared = service.new(Room.new(options.lamps)) {
+  with Shared = service.new(Room.new(options.lamps, options.seed)) {
     was_told_to_stop = tasks.cancel_when(() => serve(socket), () => { _ = Signal.wait_for_term() })
     if was_told_to_stop { 0 } else { io.report(1, "lamps: the socket failed") }
   }

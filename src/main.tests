@@ -84,3 +84,54 @@ test "the server stops cleanly when it's told to" {
     expect since.exit_codes() == [0]
   })
 }
+
+test "lamps of different strengths make the same light from different levels" {
+  with_room(() => {
+    lamps = reports(`{"op":"set","color":{"xy":[0.38051,0.37679]},"brightness":50}`)
+    for report in lamps {
+      expect report.requested.xy == (0.3805, 0.3768) and report.requested.brightness == 50
+      expect report.actual.xy == report.requested.xy and report.actual.brightness == 50
+      expect 399.9 < report.actual.lumens <= 400
+      expect not report.approximated and report.limited_by is none
+    }
+
+    expect lamps[0].drive != lamps[1].drive
+  })
+}
+
+test "an unreachable color is reported as approximated, beside what's made instead" {
+  with_room(() => {
+    report = reports(`{"op":"set","color":{"xy":[0.0743,0.8338]},"brightness":100}`)[0]
+    expect report.approximated
+    expect report.requested.xy == (0.0743, 0.8338) and report.actual.xy == (0.17, 0.7)
+    expect report.drive.green > 0 and report.drive.red == 0
+  })
+}
+
+test "a command changes only the lamps and the parts that it names" {
+  with_room(() => {
+    _ = ask(`{"op":"set","lamps":[1,2],"brightness":20}`)
+    _ = ask(`{"op":"set","lamps":[2,3],"color":{"xy":[0.3,0.3]}}`)
+    lamps = reports(`{"op":"status"}`)
+    expect lamps.map(report => report.requested.brightness) == [20, 20, 0]
+    expect lamps.map(report => report.requested.xy.0) == [0.4599, 0.3, 0.3]
+  })
+}
+
+test "a refused command changes nothing" {
+  with_room(() => {
+    before = reports(`{"op":"status"}`)
+    for bad in [
+      `{"op":"set"}`,
+      `{"op":"set","lamps":[1,0],"brightness":50}`,
+      `{"op":"set","brightness":100.01}`,
+      `{"op":"set","brightness":-1}`,
+      `{"op":"set","brightness":"NaN"}`,
+      `{"op":"set","brightness":1e999}`,
+      `{"op":"set","brightness":50,"color":{"xy":[1.1,0]}}`,
+    ] {
+      expect not ask(bad).ok
+      expect reports(`{"op":"status"}`) == before
+    }
+  })
+}

@@ -1,13 +1,16 @@
 // What callers are told. Each reply is one JSON object in one datagram.
 import json { Json }
 import ./color { Color }
-import ./lamp { Lamp }
+import ./dimmer { Limit }
+import ./drive { Drive }
+import ./lamp { Lamp, Light }
 import ./room { Refusal, Room }
 import ./setting { Setting }
 
-type Hundredths = Decimal(2)
-type TenThousandths = Decimal(4)
-type Xy = (TenThousandths, TenThousandths)
+pub type Hundredths = Decimal(2)
+pub type Thousandths = Decimal(3)
+pub type TenThousandths = Decimal(4)
+pub type Xy = (TenThousandths, TenThousandths)
 
 pub data Reply {
   id: Int? = none,
@@ -21,7 +24,17 @@ pub Reply is Json
 pub type ProblemCode = bad_request | unknown_lamp
 pub data Problem { code: ProblemCode, message: Text }
 
-pub data LampReport { lamp: Int, requested: SettingReport }
+pub data LampReport {
+  lamp: Int,
+  requested: SettingReport,
+  actual: LightReport,
+  approximated: Bool,
+  limited_by: Limit?,
+  drive: DriveReport,
+}
+
+pub data LightReport { xy: Xy?, brightness: Hundredths, lumens: Thousandths }
+pub data DriveReport { red: Int, green: Int, blue: Int, warm_white: Int, cool_white: Int }
 pub data SettingReport { xy: Xy, brightness: Hundredths }
 
 pub fn lamps(room: Room, numbers: [Int]) -> Reply {
@@ -39,7 +52,33 @@ pub fn refused(refusal: Refusal) -> Reply {
 }
 
 fn lamp_report(number: Int, lamp: Lamp) -> LampReport {
-  LampReport { lamp: number, requested: setting_report(lamp.requested()) }
+  light = lamp.light()
+  LampReport {
+    lamp: number,
+    requested: setting_report(lamp.requested()),
+    actual: light_report(light),
+    approximated: light.is_approximated,
+    limited_by: light.limit,
+    drive: drive_report(light.drive),
+  }
+}
+
+fn light_report(light: Light) -> LightReport {
+  LightReport {
+    xy: light.color.map(made => xy(made)),
+    brightness: Hundredths.units(light.brightness),
+    lumens: Thousandths.units(light.millilumens),
+  }
+}
+
+fn drive_report(drive: Drive) -> DriveReport {
+  DriveReport {
+    red: drive.level(:red),
+    green: drive.level(:green),
+    blue: drive.level(:blue),
+    warm_white: drive.level(:warm_white),
+    cool_white: drive.level(:cool_white),
+  }
 }
 
 fn setting_report(setting: Setting) -> SettingReport {

@@ -1,16 +1,42 @@
 // What callers may send. Each request is one JSON object in one datagram.
 import format
 import json { Json }
+import ./color { Color }
+import ./setting { Brightness, Change }
 
 pub const max_size = 4096
 
 pub data Request { id: Int?, command: format.Flat<Command> }
 pub Request is Json
 
-pub type Command = status(Selection)
+pub type Command = status(Selection) | set(SetLight)
 pub Command is Json { tag = :member("op") }
 
 pub data Selection { lamps: List<Int>? }
+
+pub data SetLight { lamps: List<Int>?, color: ColorChoice?, brightness: Percent? }
+  where color is not none or brightness is not none, "needs a color or a brightness"
+
+pub type Percent = F64 where 0.0 <= it <= 100.0, "must be 0 to 100"
+pub type UnitNumber = F64 where 0.0 <= it <= 1.0, "must be 0 to 1"
+pub type ColorChoice = xy(UnitNumber, UnitNumber)
+
+pub fn SetLight.change(self) -> Change {
+  Change {
+    color: @color.map(choice => choice.to_color()),
+    brightness: @brightness.map(percent => to_brightness(percent)),
+  }
+}
+
+fn ColorChoice.to_color(self) -> Color {
+  match self {
+    :xy(x, y) => color.from_xy(x, y)
+  }
+}
+
+fn to_brightness(percent: Percent) -> Brightness {
+  (percent * 100.0).round().to_int() else panic("a Percent is finite")
+}
 
 pub type Parsed =
   | valid(id: Int?, command: Command)

@@ -1,5 +1,7 @@
 // The room of lamps.
+import random
 import ./lamp { Lamp }
+import ./setting { Change }
 
 // A report on this many lamps still fits in one datagram.
 pub const max_lamps = 100
@@ -10,8 +12,10 @@ pub type Refusal = unknown_lamp(Int)
 
 pub type Room { lamps: List<Lamp> }
 
-pub fn Room.new(lamp_count: LampCount) -> Room {
-  Room { lamps: List.filled_by(lamp_count, _ => Lamp.new()) }
+// The same seed gives the same lamps.
+pub fn Room.new(lamp_count: LampCount, seed: Int) -> Room {
+  var rng = random.new(seed)
+  Room { lamps: List.filled_by(lamp_count, _ => Lamp.new(edit rng)) }
 }
 
 // Lamps are numbered from 1.
@@ -26,4 +30,11 @@ pub fn Room.select(self, choice: List<Int>?) -> List<Int> fails Refusal {
   }
 
   numbers.filter(number => chosen.has(number))
+}
+
+pub fn Room.set(edit self, choice: List<Int>?, change: Change) {
+  for number in @select(choice) {
+    edit chosen = @lamps[number - 1]
+    chosen.request(chosen.requested().changed_by(change))
+  }
 }

@@ -25,8 +25,18 @@ pub fn respond(datagram: [u8]) -> Text? {
 }
 
 fn run(command: Command) -> Reply {
-  shared_state.read(Shared, state => describe(state.room, command)) catch refusal {
+  shared_state.change(Shared, (state, _) => {
+    apply(edit state.room, command)
+    describe(state.room, command)
+  }) catch refusal {
     reply.refused(refusal)
+  }
+}
+
+fn apply(edit room: Room, command: Command) {
+  match command {
+    :status(_) => {}
+    :set(light) => room.set(light.lamps, light.change())
   }
 }
 
@@ -34,5 +44,6 @@ fn run(command: Command) -> Reply {
 fn describe(room: Room, command: Command) -> Reply {
   match command {
     :status(selection) => reply.lamps(room, room.select(selection.lamps))
+    :set(light) => reply.lamps(room, room.select(light.lamps))
   }
 }

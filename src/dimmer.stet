@@ -1,0 +1,34 @@
+// Turns a setting into drive levels. The color is settled first, and every limit is then met by
+// dimming that one mix, so a limit costs brightness and not color.
+import ./color { Color }
+import ./drive { Drive, Fraction, whole }
+import ./emitter { Strengths }
+import ./gamut
+import ./mixer
+import ./setting { Setting, full_brightness }
+
+// A lamp is rated for this share of what a typical one can give when it's new and cold. The rest
+// is in reserve, so that lamps still match when one is weaker, warmer or older.
+const rated_percent = 65
+
+// No color is rated for more, so the usual whites are all equally bright.
+const max_rated_millilumens = 800_000
+
+// Why a lamp gives less light than it was asked for.
+pub type Limit = emitters
+
+pub data Solution { drive: Drive, limit: Limit? }
+
+// The light that full brightness stands for.
+pub fn rated_millilumens(wanted: Color) -> Int {
+  most = mixer.brightest(gamut.nearest(wanted), emitter.typical).millilumens(emitter.typical)
+  min(most * rated_percent / 100, max_rated_millilumens)
+}
+
+pub fn solve(aim: Setting, strengths: Strengths) -> Solution {
+  mix = mixer.brightest(gamut.nearest(aim.color), strengths)
+  asked = rated_millilumens(aim.color) * aim.brightness * (whole / full_brightness)
+    / mix.millilumens(strengths)
+  if asked > whole { return Solution { drive: mix, limit: :emitters } }
+  Solution { drive: mix.dimmed(asked), limit: none }
+}
