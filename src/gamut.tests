@@ -20,3 +20,11 @@ test "no point on the gamut's edge is noticeably nearer" (wanted: Color) {
     }
   }
 }
+
+test "every sRGB color is reachable" (rgb: color.Rgb) { expect is_reachable(color.from_rgb(rgb)) }
+
+// Below about 1700 K, a black body is just outside the line from red to green.
+test "every white from 1800 K up is reachable" {
+  expect not is_reachable(color.from_kelvin(1600))
+  for kelvin in 1800..=15_000 { expect is_reachable(color.from_kelvin(kelvin)) }
+}

@@ -129,9 +129,21 @@ test "a refused command changes nothing" {
       `{"op":"set","brightness":"NaN"}`,
       `{"op":"set","brightness":1e999}`,
       `{"op":"set","brightness":50,"color":{"xy":[1.1,0]}}`,
+      `{"op":"set","color":{"kelvin":999}}`,
+      `{"op":"set","color":{"rgb":{"red":0,"green":0,"blue":0}}}`,
+      `{"op":"set","color":{"rgb":{"red":256,"green":0,"blue":0}}}`,
     ] {
       expect not ask(bad).ok
       expect reports(`{"op":"status"}`) == before
     }
+  })
+}
+
+test "a color can be given in kelvins or as sRGB" {
+  with_room(() => {
+    white = reports(`{"op":"set","color":{"kelvin":4000},"brightness":50}`)[0]
+    expect white.actual.xy is some((x, y)) and 0.38 < x < 0.381 and 0.376 < y < 0.3775
+    red = reports(`{"op":"set","color":{"rgb":{"red":255,"green":0,"blue":0}}}`)[0]
+    expect red.actual.xy == (0.64, 0.33)
   })
 }

@@ -1,7 +1,7 @@
 // What callers may send. Each request is one JSON object in one datagram.
 import format
 import json { Json }
-import ./color { Color }
+import ./color { Color, Kelvin, Rgb }
 import ./setting { Brightness, Change }
 
 pub const max_size = 4096
@@ -19,7 +19,7 @@ pub data SetLight { lamps: List<Int>?, color: ColorChoice?, brightness: Percent?
 
 pub type Percent = F64 where 0.0 <= it <= 100.0, "must be 0 to 100"
 pub type UnitNumber = F64 where 0.0 <= it <= 1.0, "must be 0 to 1"
-pub type ColorChoice = xy(UnitNumber, UnitNumber)
+pub type ColorChoice = xy(UnitNumber, UnitNumber) | kelvin(Kelvin) | rgb(Rgb)
 
 pub fn SetLight.change(self) -> Change {
   Change {
@@ -31,6 +31,8 @@ pub fn SetLight.change(self) -> Change {
 fn ColorChoice.to_color(self) -> Color {
   match self {
     :xy(x, y) => color.from_xy(x, y)
+    :kelvin(kelvin) => color.from_kelvin(kelvin)
+    :rgb(rgb) => color.from_rgb(rgb)
   }
 }
 
