@@ -2,16 +2,17 @@
 import arrays
 import random
 import ./color { Color }
-import ./dimmer { Limit }
+import ./dimmer { Limit, Solution }
 import ./drive { Drive }
 import ./emitter { Emitter, Grade, Strengths }
+import ./fade { Fade, FadeMs }
 import ./gamut
 import ./setting { Setting, full_brightness }
 
 // A color that's further than this from its aim, 0.001 on the xy diagram, is visibly another one.
 const color_tolerance = 10
 
-pub type Lamp { grades: [Grade; 5], setting: Setting = setting.initial }
+pub type Lamp { grades: [Grade; 5], pub readonly fade: Fade = Fade.at_rest(setting.initial) }
 
 // What a lamp is actually producing. `brightness` is on the scale of a Setting's.
 pub data Light {
@@ -27,15 +28,17 @@ pub fn Lamp.new(edit rng: random.Rng) -> Lamp {
   Lamp { grades: arrays.filled_by(_ => emitter.random_grade(edit rng)) }
 }
 
-pub fn Lamp.requested(self) -> Setting { @setting }
+pub fn Lamp.requested(self) -> Setting { @fade.target }
 
-pub fn Lamp.request(edit self, wanted: Setting) { @setting = wanted }
+pub fn Lamp.request(edit self, wanted: Setting, fade_ms: FadeMs) { @fade.redirect(wanted, fade_ms) }
+
+pub fn Lamp.advance_fade(edit self, ms: Size) { @fade.advance(ms) }
 
 pub fn Lamp.light(self) -> Light {
   claim if not gamut.is_reachable(@requested().color) { result.is_approximated }
 
-  aim = @setting
-  solution = dimmer.solve(aim, @strengths())
+  aim = @fade.current()
+  solution = @solve()
   made = solution.drive.color(@strengths())
   millilumens = solution.drive.millilumens(@strengths())
   rated = dimmer.rated_millilumens(aim.color)
@@ -52,6 +55,9 @@ pub fn Lamp.light(self) -> Light {
     limit: solution.limit,
   }
 }
+
+// No drive levels are stored, so they can't depend on how the lamp came to its setting.
+fn Lamp.solve(self) -> Solution { dimmer.solve(@fade.current(), @strengths()) }
 
 fn Lamp.strengths(self) -> Strengths {
   arrays.filled_by(index => Emitter.all[index].strength(@grades[index]))

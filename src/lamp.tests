@@ -3,7 +3,7 @@ const pink: Color = Color { x: 4000, y: 2500 }
 fn lamp_at(wanted: Color, brightness: setting.Brightness) -> Lamp {
   var rng = random.new(1)
   var made = Lamp.new(edit rng)
-  made.request(Setting { color: wanted, brightness })
+  made.request(Setting { color: wanted, brightness }, 0)
   made
 }
 

@@ -14,6 +14,7 @@ data Options is cli.Cli {
   listen: net.Address,   // where callers send their requests
   lamps: LampCount = 6,  // how many lamps the room has
   seed: Int = 1,         // picks the strengths of their emitters
+  manual_clock: Bool,    // time passes only when a caller advances it
 }
 
 data Datagram { sender: net.Peer, bytes: List<u8> }
@@ -59,7 +60,7 @@ fn main() -> u8 {
   port = LocalPort.of_socket(socket) else panic("an open UDP socket has a port")
   Console.line("listening on {options.listen.line_with_port(port)}")
 
-  with Shared = service.new(Room.new(options.lamps, options.seed)) {
+  with Shared = service.new(Room.new(options.lamps, options.seed), options.manual_clock) {
     was_told_to_stop = tasks.cancel_when(() => serve(socket), () => { _ = Signal.wait_for_term() })
     if was_told_to_stop { 0 } else { io.report(1, "lamps: the socket failed") }
   }

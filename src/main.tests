@@ -5,7 +5,7 @@ import ./reply { LampReport, Reply }
 
 with scenarios
 
-fn with_room(flags: List<Text> = [], scenario: fn()) {
+fn with_room(flags: List<Text> = ["--manual-clock"], scenario: fn()) {
   var settings: List<Text> = ["--listen", "127.0.0.1:8090", "--lamps", "3"]
   settings.extend(flags)
   scenarios.run(main, settings: settings.map(word => word[..]), () => {
@@ -123,6 +123,8 @@ test "a refused command changes nothing" {
     before = reports(`{"op":"status"}`)
     for bad in [
       `{"op":"set"}`,
+      `{"op":"set","brightness":50,"fade_ms":-1}`,
+      `{"op":"advance","ms":-1}`,
       `{"op":"set","lamps":[1,0],"brightness":50}`,
       `{"op":"set","brightness":100.01}`,
       `{"op":"set","brightness":-1}`,
@@ -145,5 +147,52 @@ test "a color can be given in kelvins or as sRGB" {
     expect white.actual.xy is some((x, y)) and 0.38 < x < 0.381 and 0.376 < y < 0.3775
     red = reports(`{"op":"set","color":{"rgb":{"red":255,"green":0,"blue":0}}}`)[0]
     expect red.actual.xy == (0.64, 0.33)
+  })
+}
+
+// Returns the first lamp's report.
+fn advance(ms: Int) -> LampReport { reports("\{\"op\":\"advance\",\"ms\":{ms}}")[0] }
+
+test "a fade ends on the drive levels of a direct command" {
+  with_room(() => {
+    _ = ask(`{"op":"set","brightness":100}`)
+    _ = ask(`{"op":"set","color":{"xy":[0.2,0.3]},"brightness":33.33,"fade_ms":7001}`)
+    expect advance(7000).fade?.remaining_ms == 1
+    ended = advance(1)
+    expect ended.fade is none
+    expect reports(`{"op":"set","color":{"xy":[0.2,0.3]},"brightness":33.33}`)[0] == ended
+  })
+}
+
+test "an interrupted fade turns around where it was" {
+  with_room(() => {
+    _ = ask(`{"op":"set","brightness":80,"fade_ms":1000}`)
+    halfway = advance(500)
+    expect halfway.requested.brightness == 80 and halfway.actual.brightness == 40
+    turned = reports(`{"op":"set","color":{"kelvin":6500},"brightness":0,"fade_ms":1000}`)[0]
+    expect turned.drive == halfway.drive
+    expect advance(500).actual.brightness == 20
+  })
+}
+
+test "without a manual clock, a fade follows real time" {
+  with_room([], () => {
+    _ = ask(`{"op":"set","brightness":50,"fade_ms":10000}`)
+    scenarios.wait(5s)
+    expect 25 <= reports(`{"op":"status"}`)[0].actual.brightness <= 26
+    scenarios.wait(5s)
+    expect reports(`{"op":"status"}`)[0].actual.brightness == 50
+  })
+}
+
+test "callers who act at once each get their own reply, and no command is lost" {
+  with_room(() => {
+    for index in 0..3 { udp_connect_to("app-{index}", 8090) }
+    replies = simulate(only: [], () => tasks.map_index(3, index => {
+      ask("\{\"id\":{index},\"op\":\"advance\",\"ms\":10}", "app-{index}")
+    }))
+
+    expect replies.filter_map(answer => answer.id) == [0, 1, 2]
+    expect replies.filter_map(answer => answer.time_ms).sorted() == [10, 20, 30]
   })
 }

@@ -3,6 +3,7 @@ import json { Json }
 import ./color { Color }
 import ./dimmer { Limit }
 import ./drive { Drive }
+import ./fade { Fade }
 import ./lamp { Lamp, Light }
 import ./room { Refusal, Room }
 import ./setting { Setting }
@@ -16,6 +17,7 @@ pub data Reply {
   id: Int? = none,
   ok: Bool = true,
   error: Problem? = none,
+  time_ms: Int? = none,
   lamps: List<LampReport>? = none,
 }
 
@@ -27,18 +29,23 @@ pub data Problem { code: ProblemCode, message: Text }
 pub data LampReport {
   lamp: Int,
   requested: SettingReport,
+  fade: FadeReport?,
   actual: LightReport,
   approximated: Bool,
   limited_by: Limit?,
   drive: DriveReport,
 }
 
+pub data FadeReport { reached: SettingReport, remaining_ms: Int }
 pub data LightReport { xy: Xy?, brightness: Hundredths, lumens: Thousandths }
 pub data DriveReport { red: Int, green: Int, blue: Int, warm_white: Int, cool_white: Int }
 pub data SettingReport { xy: Xy, brightness: Hundredths }
 
 pub fn lamps(room: Room, numbers: [Int]) -> Reply {
-  Reply { lamps: numbers.map(number => lamp_report(number, room.lamp(number))) }
+  Reply {
+    time_ms: room.time_ms,
+    lamps: numbers.map(number => lamp_report(number, room.lamp(number))),
+  }
 }
 
 pub fn problem(code: ProblemCode, message: Str) -> Reply {
@@ -56,11 +63,17 @@ fn lamp_report(number: Int, lamp: Lamp) -> LampReport {
   LampReport {
     lamp: number,
     requested: setting_report(lamp.requested()),
+    fade: fade_report(lamp.fade),
     actual: light_report(light),
     approximated: light.is_approximated,
     limited_by: light.limit,
     drive: drive_report(light.drive),
   }
+}
+
+fn fade_report(fade: Fade) -> FadeReport? {
+  if fade.remaining_ms == 0 { return none }
+  FadeReport { reached: setting_report(fade.current()), remaining_ms: fade.remaining_ms }
 }
 
 fn light_report(light: Light) -> LightReport {

@@ -2,6 +2,7 @@
 import format
 import json { Json }
 import ./color { Color, Kelvin, Rgb }
+import ./fade { FadeMs }
 import ./setting { Brightness, Change }
 
 pub const max_size = 4096
@@ -9,14 +10,22 @@ pub const max_size = 4096
 pub data Request { id: Int?, command: format.Flat<Command> }
 pub Request is Json
 
-pub type Command = status(Selection) | set(SetLight)
+pub type Command = status(Selection) | set(SetLight) | advance(Advance)
 pub Command is Json { tag = :member("op") }
 
 pub data Selection { lamps: List<Int>? }
 
-pub data SetLight { lamps: List<Int>?, color: ColorChoice?, brightness: Percent? }
-  where color is not none or brightness is not none, "needs a color or a brightness"
+pub data SetLight {
+  lamps: List<Int>?,
+  color: ColorChoice?,
+  brightness: Percent?,
+  fade_ms: FadeMs = 0,
+} where color is not none or brightness is not none, "needs a color or a brightness"
 
+pub data Advance { ms: AdvanceMs }
+
+// Other callers wait while the time is simulated, so one request can skip ten minutes at most.
+pub type AdvanceMs = Int where 0 <= it <= 600_000
 pub type Percent = F64 where 0.0 <= it <= 100.0, "must be 0 to 100"
 pub type UnitNumber = F64 where 0.0 <= it <= 1.0, "must be 0 to 1"
 pub type ColorChoice = xy(UnitNumber, UnitNumber) | kelvin(Kelvin) | rgb(Rgb)

@@ -1,5 +1,6 @@
-// The room of lamps.
+// The room of lamps. It has a time of its own, which only `advance` moves.
 import random
+import ./fade { FadeMs }
 import ./lamp { Lamp }
 import ./setting { Change }
 
@@ -10,7 +11,7 @@ pub type LampCount = Int where 1 <= it <= max_lamps
 
 pub type Refusal = unknown_lamp(Int)
 
-pub type Room { lamps: List<Lamp> }
+pub type Room { lamps: List<Lamp>, pub readonly time_ms: Size = 0 }
 
 // The same seed gives the same lamps.
 pub fn Room.new(lamp_count: LampCount, seed: Int) -> Room {
@@ -32,9 +33,14 @@ pub fn Room.select(self, choice: List<Int>?) -> List<Int> fails Refusal {
   numbers.filter(number => chosen.has(number))
 }
 
-pub fn Room.set(edit self, choice: List<Int>?, change: Change) {
+pub fn Room.set(edit self, choice: List<Int>?, change: Change, fade_ms: FadeMs) {
   for number in @select(choice) {
     edit chosen = @lamps[number - 1]
-    chosen.request(chosen.requested().changed_by(change))
+    chosen.request(chosen.requested().changed_by(change), fade_ms)
   }
+}
+
+pub fn Room.advance(edit self, ms: Size) {
+  for edit each in @lamps { each.advance_fade(ms) }
+  @time_ms += ms
 }

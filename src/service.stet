@@ -8,9 +8,15 @@ import ./room { Room }
 
 pub shared port Shared = SharedState<State>
 
-pub type State { room: Room }
+// `synced_at` is the real time that the room has caught up with. It's none for a manual clock.
+pub type State { room: Room, synced_at: MonotonicTime? }
 
-pub fn new(take room: Room) -> SharedState<State> { shared_state.new(State { room }) }
+pub fn new(take room: Room, has_manual_clock: Bool) -> SharedState<State> {
+  shared_state.new(State {
+    room,
+    synced_at: if has_manual_clock { none } else { Clock.monotonic() },
+  })
+}
 
 // Returns the reply to a datagram. Only requests get one, since two servers that replied to each
 // other's errors would never stop.
@@ -26,6 +32,7 @@ pub fn respond(datagram: [u8]) -> Text? {
 
 fn run(command: Command) -> Reply {
   shared_state.change(Shared, (state, _) => {
+    state.catch_up(Clock.monotonic())
     apply(edit state.room, command)
     describe(state.room, command)
   }) catch refusal {
@@ -33,10 +40,19 @@ fn run(command: Command) -> Reply {
   }
 }
 
+// What's left of a millisecond is kept for next time, or frequent requests would slow the clock.
+fn State.catch_up(edit self, now: MonotonicTime) {
+  since = @synced_at else return
+  ms = (now - since).ms()
+  @room.advance(ms)
+  @synced_at = since + Duration.from_ms(ms)
+}
+
 fn apply(edit room: Room, command: Command) {
   match command {
     :status(_) => {}
-    :set(light) => room.set(light.lamps, light.change())
+    :set(light) => room.set(light.lamps, light.change(), light.fade_ms)
+    :advance(span) => room.advance(span.ms)
   }
 }
 
@@ -45,5 +61,6 @@ fn describe(room: Room, command: Command) -> Reply {
   match command {
     :status(selection) => reply.lamps(room, room.select(selection.lamps))
     :set(light) => reply.lamps(room, room.select(light.lamps))
+    :advance(_) => reply.lamps(room, room.select(none))
   }
 }
