@@ -4,6 +4,7 @@ import ./color { Color }
 import ./drive { Drive, Fraction, whole }
 import ./emitter { Strengths }
 import ./gamut
+import ./heat { Temperature }
 import ./mixer
 import ./setting { Setting, full_brightness }
 
@@ -15,7 +16,7 @@ const rated_percent = 65
 const max_rated_millilumens = 800_000
 
 // Why a lamp gives less light than it was asked for.
-pub type Limit = emitters
+pub type Limit = emitters | heat
 
 pub data Solution { drive: Drive, limit: Limit? }
 
@@ -25,10 +26,12 @@ pub fn rated_millilumens(wanted: Color) -> Int {
   min(most * rated_percent / 100, max_rated_millilumens)
 }
 
-pub fn solve(aim: Setting, strengths: Strengths) -> Solution {
+pub fn solve(aim: Setting, strengths: Strengths, temperature: Temperature) -> Solution {
   mix = mixer.brightest(gamut.nearest(aim.color), strengths)
   asked = rated_millilumens(aim.color) * aim.brightness * (whole / full_brightness)
     / mix.millilumens(strengths)
+  safe = heat.safe_milliwatts(temperature) * drive.full_level * whole / mix.load()
+  if safe < min(asked, whole) { return Solution { drive: mix.dimmed(safe), limit: :heat } }
   if asked > whole { return Solution { drive: mix, limit: :emitters } }
   Solution { drive: mix.dimmed(asked), limit: none }
 }

@@ -7,12 +7,17 @@ import ./drive { Drive }
 import ./emitter { Emitter, Grade, Strengths }
 import ./fade { Fade, FadeMs }
 import ./gamut
+import ./heat { Ambient, Housing, Temperature }
 import ./setting { Setting, full_brightness }
 
 // A color that's further than this from its aim, 0.001 on the xy diagram, is visibly another one.
 const color_tolerance = 10
 
-pub type Lamp { grades: [Grade; 5], pub readonly fade: Fade = Fade.at_rest(setting.initial) }
+pub type Lamp {
+  grades: [Grade; 5],
+  housing: Housing = Housing.new(),
+  pub readonly fade: Fade = Fade.at_rest(setting.initial),
+}
 
 // What a lamp is actually producing. `brightness` is on the scale of a Setting's.
 pub data Light {
@@ -33,6 +38,13 @@ pub fn Lamp.requested(self) -> Setting { @fade.target }
 pub fn Lamp.request(edit self, wanted: Setting, fade_ms: FadeMs) { @fade.redirect(wanted, fade_ms) }
 
 pub fn Lamp.advance_fade(edit self, ms: Size) { @fade.advance(ms) }
+
+pub fn Lamp.temperature(self) -> Temperature { @housing.temperature() }
+
+// Runs the hardware for `heat.tick_ms`.
+pub fn Lamp.tick(edit self, ambient: Ambient) {
+  @housing.tick(@solve().drive.milliwatts(), ambient)
+}
 
 pub fn Lamp.light(self) -> Light {
   claim if not gamut.is_reachable(@requested().color) { result.is_approximated }
@@ -57,8 +69,8 @@ pub fn Lamp.light(self) -> Light {
 }
 
 // No drive levels are stored, so they can't depend on how the lamp came to its setting.
-fn Lamp.solve(self) -> Solution { dimmer.solve(@fade.current(), @strengths()) }
+fn Lamp.solve(self) -> Solution { dimmer.solve(@fade.current(), @strengths(), @temperature()) }
 
 fn Lamp.strengths(self) -> Strengths {
-  arrays.filled_by(index => Emitter.all[index].strength(@grades[index]))
+  arrays.filled_by(index => Emitter.all[index].strength(@grades[index], @temperature()))
 }

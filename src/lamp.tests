@@ -16,3 +16,42 @@ test "a color that's too dim to mix is approximated" {
   light = lamp_at(pink, 1).light()
   expect light.is_approximated and light.color != pink
 }
+
+// Measures the color in floats from the levels, without `Drive.color`, and returns how far it is
+// from `wanted` on the xy diagram.
+fn Lamp.color_error(self, wanted: Color) -> F64 {
+  levels = @light().drive.levels
+  var x = 0.0, y = 0.0, total = 0.0
+  for index, kind in Emitter.all {
+    weight = F64(levels[index]) * F64(@strengths()[index])
+    x += weight * F64(kind.color.x)
+    y += weight * F64(kind.color.y)
+    total += weight
+  }
+
+  (x / total - F64(wanted.x)).hypot(y / total - F64(wanted.y)) / 10_000.0
+}
+
+test "a lamp keeps its color all the way into overheating" (wanted: Color, grades: [Grade; 5]) {
+  var hot = Lamp { grades }
+  hot.request(Setting { color: wanted, brightness: full_brightness }, 0)
+
+  // Pure blue draws so little that it takes over five of these ten minutes to overheat.
+  for _ in 0..120 {
+    for _ in 0..50 { hot.tick(8000) }
+    expect hot.color_error(gamut.nearest(wanted)) < 0.0002
+    expect hot.light().is_approximated == not gamut.is_reachable(wanted)
+  }
+
+  expect hot.light().limit == :heat
+}
+
+test "an overheated lamp settles without flickering" {
+  var hot = lamp_at(pink, full_brightness)
+  for _ in 0..6000 { hot.tick(6000) }
+  settled = hot.light().brightness
+  for _ in 0..600 {
+    hot.tick(6000)
+    expect (hot.light().brightness - settled).abs() <= 15
+  }
+}

@@ -61,7 +61,10 @@ fn main() -> u8 {
   Console.line("listening on {options.listen.line_with_port(port)}")
 
   with Shared = service.new(Room.new(options.lamps, options.seed), options.manual_clock) {
-    was_told_to_stop = tasks.cancel_when(() => serve(socket), () => { _ = Signal.wait_for_term() })
+    was_told_to_stop = tasks.cancel_when(
+      () => tasks.cancel_when(() => serve(socket), service.keep_time),
+      () => { _ = Signal.wait_for_term() },
+    )
     if was_told_to_stop { 0 } else { io.report(1, "lamps: the socket failed") }
   }
 }

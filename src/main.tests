@@ -123,6 +123,7 @@ test "a refused command changes nothing" {
     before = reports(`{"op":"status"}`)
     for bad in [
       `{"op":"set"}`,
+      `{"op":"ambient","celsius":80.1}`,
       `{"op":"set","brightness":50,"fade_ms":-1}`,
       `{"op":"advance","ms":-1}`,
       `{"op":"set","lamps":[1,0],"brightness":50}`,
@@ -194,5 +195,29 @@ test "callers who act at once each get their own reply, and no command is lost" 
 
     expect replies.filter_map(answer => answer.id) == [0, 1, 2]
     expect replies.filter_map(answer => answer.time_ms).sorted() == [10, 20, 30]
+  })
+}
+
+test "an overheating lamp gives up brightness and not color, and recovers when it cools" {
+  with_room(() => {
+    _ = ask(`{"op":"ambient","celsius":60}`)
+    _ = ask(`{"op":"set","color":{"kelvin":4000},"brightness":70}`)
+    hot = advance(600_000)
+    expect hot.limited_by == :heat and 80 < hot.celsius < 90
+    expect hot.requested.brightness == 70 and hot.actual.brightness < 50
+    expect hot.actual.xy == hot.requested.xy and not hot.approximated
+
+    _ = ask(`{"op":"ambient","celsius":20}`)
+    cooled = advance(600_000)
+    expect cooled.limited_by is none and cooled.actual.brightness == 70
+  })
+}
+
+test "lamps warm up while nobody is calling" {
+  with_room([], () => {
+    _ = ask(`{"op":"set","lamps":[1],"brightness":50}`)
+    scenarios.wait(2m)
+    lamps = reports(`{"op":"status"}`)
+    expect lamps[0].celsius > 40 and lamps[1].celsius == 25
   })
 }

@@ -18,6 +18,7 @@ pub data Reply {
   ok: Bool = true,
   error: Problem? = none,
   time_ms: Int? = none,
+  ambient_celsius: Hundredths? = none,
   lamps: List<LampReport>? = none,
 }
 
@@ -34,6 +35,8 @@ pub data LampReport {
   approximated: Bool,
   limited_by: Limit?,
   drive: DriveReport,
+  watts: Thousandths,
+  celsius: Hundredths,
 }
 
 pub data FadeReport { reached: SettingReport, remaining_ms: Int }
@@ -44,6 +47,7 @@ pub data SettingReport { xy: Xy, brightness: Hundredths }
 pub fn lamps(room: Room, numbers: [Int]) -> Reply {
   Reply {
     time_ms: room.time_ms,
+    ambient_celsius: Hundredths.units(room.ambient),
     lamps: numbers.map(number => lamp_report(number, room.lamp(number))),
   }
 }
@@ -68,6 +72,8 @@ fn lamp_report(number: Int, lamp: Lamp) -> LampReport {
     approximated: light.is_approximated,
     limited_by: light.limit,
     drive: drive_report(light.drive),
+    watts: Thousandths.units(light.drive.milliwatts()),
+    celsius: Hundredths.units(lamp.temperature()),
   }
 }
 

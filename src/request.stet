@@ -3,6 +3,7 @@ import format
 import json { Json }
 import ./color { Color, Kelvin, Rgb }
 import ./fade { FadeMs }
+import ./heat { Ambient }
 import ./setting { Brightness, Change }
 
 pub const max_size = 4096
@@ -10,7 +11,7 @@ pub const max_size = 4096
 pub data Request { id: Int?, command: format.Flat<Command> }
 pub Request is Json
 
-pub type Command = status(Selection) | set(SetLight) | advance(Advance)
+pub type Command = status(Selection) | set(SetLight) | advance(Advance) | ambient(SetAmbient)
 pub Command is Json { tag = :member("op") }
 
 pub data Selection { lamps: List<Int>? }
@@ -22,10 +23,12 @@ pub data SetLight {
   fade_ms: FadeMs = 0,
 } where color is not none or brightness is not none, "needs a color or a brightness"
 
+pub data SetAmbient { celsius: Celsius }
 pub data Advance { ms: AdvanceMs }
 
 // Other callers wait while the time is simulated, so one request can skip ten minutes at most.
 pub type AdvanceMs = Int where 0 <= it <= 600_000
+pub type Celsius = F64 where -40.0 <= it <= 80.0, "must be -40 to 80"
 pub type Percent = F64 where 0.0 <= it <= 100.0, "must be 0 to 100"
 pub type UnitNumber = F64 where 0.0 <= it <= 1.0, "must be 0 to 1"
 pub type ColorChoice = xy(UnitNumber, UnitNumber) | kelvin(Kelvin) | rgb(Rgb)
@@ -33,9 +36,11 @@ pub type ColorChoice = xy(UnitNumber, UnitNumber) | kelvin(Kelvin) | rgb(Rgb)
 pub fn SetLight.change(self) -> Change {
   Change {
     color: @color.map(choice => choice.to_color()),
-    brightness: @brightness.map(percent => to_brightness(percent)),
+    brightness: @brightness.map(percent => Brightness(to_hundredths(percent))),
   }
 }
+
+pub fn SetAmbient.ambient(self) -> Ambient { to_hundredths(@celsius) }
 
 fn ColorChoice.to_color(self) -> Color {
   match self {
@@ -45,8 +50,8 @@ fn ColorChoice.to_color(self) -> Color {
   }
 }
 
-fn to_brightness(percent: Percent) -> Brightness {
-  (percent * 100.0).round().to_int() else panic("a Percent is finite")
+fn to_hundredths(number: F64) -> Int {
+  (number * 100.0).round().to_int() else panic("its range was checked as it was read")
 }
 
 pub type Parsed =

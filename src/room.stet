@@ -1,6 +1,7 @@
 // The room of lamps. It has a time of its own, which only `advance` moves.
 import random
 import ./fade { FadeMs }
+import ./heat { Ambient, tick_ms }
 import ./lamp { Lamp }
 import ./setting { Change }
 
@@ -11,7 +12,11 @@ pub type LampCount = Int where 1 <= it <= max_lamps
 
 pub type Refusal = unknown_lamp(Int)
 
-pub type Room { lamps: List<Lamp>, pub readonly time_ms: Size = 0 }
+pub type Room {
+  lamps: List<Lamp>,
+  pub readonly time_ms: Size = 0,
+  pub ambient: Ambient = heat.room_temperature,
+}
 
 // The same seed gives the same lamps.
 pub fn Room.new(lamp_count: LampCount, seed: Int) -> Room {
@@ -40,7 +45,15 @@ pub fn Room.set(edit self, choice: List<Int>?, change: Change, fade_ms: FadeMs) 
   }
 }
 
+// Ticks fall at fixed times, so how often callers look at the room makes no difference to it.
 pub fn Room.advance(edit self, ms: Size) {
-  for edit each in @lamps { each.advance_fade(ms) }
-  @time_ms += ms
+  end = @time_ms + ms
+  while @time_ms < end {
+    step = min(end - @time_ms, tick_ms - @time_ms % tick_ms)
+    @time_ms += step
+    for edit each in @lamps {
+      each.advance_fade(step)
+      if @time_ms % tick_ms == 0 { each.tick(@ambient) }
+    }
+  }
 }

@@ -2,6 +2,7 @@
 // one that's refused or panics changes nothing.
 import json
 import shared_state { SharedState }
+import tasks
 import ./reply { Reply }
 import ./request { Command }
 import ./room { Room }
@@ -16,6 +17,14 @@ pub fn new(take room: Room, has_manual_clock: Bool) -> SharedState<State> {
     room,
     synced_at: if has_manual_clock { none } else { Clock.monotonic() },
   })
+}
+
+// Runs until it's canceled. Without it, the first request after a quiet night would have to wait
+// while the whole night was simulated.
+pub fn keep_time() {
+  while tasks.sleep(1s) is :woke {
+    shared_state.change(Shared, (state, _) => state.catch_up(Clock.monotonic()))
+  }
 }
 
 // Returns the reply to a datagram. Only requests get one, since two servers that replied to each
@@ -53,6 +62,7 @@ fn apply(edit room: Room, command: Command) {
     :status(_) => {}
     :set(light) => room.set(light.lamps, light.change(), light.fade_ms)
     :advance(span) => room.advance(span.ms)
+    :ambient(air) => room.ambient = air.ambient()
   }
 }
 
@@ -61,6 +71,6 @@ fn describe(room: Room, command: Command) -> Reply {
   match command {
     :status(selection) => reply.lamps(room, room.select(selection.lamps))
     :set(light) => reply.lamps(room, room.select(light.lamps))
-    :advance(_) => reply.lamps(room, room.select(none))
+    :advance(_) | :ambient(_) => reply.lamps(room, room.select(none))
   }
 }

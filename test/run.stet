@@ -16,8 +16,15 @@ fn ask(socket: net.Socket, request: Str) -> json.Doc {
 }
 
 fn try_largest_room(socket: net.Socket) {
-  reply = ask(socket, `{"op":"status"}`)
-  if reply.at("lamps").item(99).at("lamp").int() != 100 { panic("a lamp is missing") }
+  _ = ask(socket, `{"op":"ambient","celsius":80}`)
+  _ = ask(socket, `{"op":"set","color":{"kelvin":4000},"brightness":100}`)
+  _ = ask(socket, `{"op":"set","color":{"kelvin":6500},"fade_ms":86400000}`)
+
+  // This is the most work that a request can ask for, and about the longest reply.
+  reply = ask(socket, `{"op":"advance","ms":600000}`)
+  last = reply.at("lamps").item(99)
+  if last.at("limited_by").text() != "heat" { panic("the last lamp didn't overheat") }
+  if last.at("approximated").bool() { panic("the last lamp lost its color") }
 }
 
 fn main() {
