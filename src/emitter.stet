@@ -5,13 +5,14 @@ import ./color { Color }
 import ./heat { Temperature }
 
 // `lumens` and `milliwatts` are at full drive, for a typical emitter that's new and at 25 °C.
-// `droop` is the thousandths of that light which it loses for each degree.
-pub table Emitter | color: Color               | lumens: Int | milliwatts: Int | droop: Int {
-  red             | Color { x: 7006, y: 2993 } | 180         | 3000            | 5
-  green           | Color { x: 1700, y: 7000 } | 400         | 3500            | 3
-  blue            | Color { x: 1355, y: 399 }  | 45          | 2500            | 1
-  warm_white      | Color { x: 4599, y: 4106 } | 600         | 5500            | 2
-  cool_white      | Color { x: 3135, y: 3237 } | 650         | 5500            | 2
+// `droop` is the thousandths of that light which it loses for each degree, and `decay` is the
+// percentage that it loses to age in the end.
+pub table Emitter | color: Color               | lumens: Int | milliwatts: Int | droop: Int | decay: Int {
+  red             | Color { x: 7006, y: 2993 } | 180         | 3000            | 5          | 30
+  green           | Color { x: 1700, y: 7000 } | 400         | 3500            | 3          | 40
+  blue            | Color { x: 1355, y: 399 }  | 45          | 2500            | 1          | 55
+  warm_white      | Color { x: 4599, y: 4106 } | 600         | 5500            | 2          | 35
+  cool_white      | Color { x: 3135, y: 3237 } | 650         | 5500            | 2          | 45
 }
 
 // How much light an emitter gives at full drive, as X + Y + Z in hundredths of a lumen. Unlike
@@ -28,9 +29,13 @@ pub type Grade = Int where 950 <= it <= 1050
 
 pub fn random_grade(edit rng: random.Rng) -> Grade { 950 + rng.below(101) }
 
-pub fn Emitter.strength(self, grade: Grade, temperature: Temperature) -> Strength {
+// By this age, an emitter has lost half of what it ever will.
+const half_decay_hours = 50_000
+
+pub fn Emitter.strength(self, grade: Grade, temperature: Temperature, hours: Size) -> Strength {
   as_built = @typical_strength() * grade / 1000
-  as_built * (100_000 - @droop * (temperature - heat.room_temperature)) / 100_000
+  aged = as_built - as_built * @decay * hours / (100 * (hours + half_decay_hours))
+  aged * (100_000 - @droop * (temperature - heat.room_temperature)) / 100_000
 }
 
 fn Emitter.typical_strength(self) -> Strength {

@@ -9,12 +9,14 @@ import ./fade { Fade, FadeMs }
 import ./gamut
 import ./heat { Ambient, Housing, Temperature }
 import ./setting { Setting, full_brightness }
+import ./wear { Hours, Wear }
 
 // A color that's further than this from its aim, 0.001 on the xy diagram, is visibly another one.
 const color_tolerance = 10
 
 pub type Lamp {
   grades: [Grade; 5],
+  wear: [Wear; 5] = [Wear.after(0); 5],
   housing: Housing = Housing.new(),
   pub readonly fade: Fade = Fade.at_rest(setting.initial),
 }
@@ -41,9 +43,18 @@ pub fn Lamp.advance_fade(edit self, ms: Size) { @fade.advance(ms) }
 
 pub fn Lamp.temperature(self) -> Temperature { @housing.temperature() }
 
+pub fn Lamp.age_hours(self, of: Emitter) -> Size { @wear[Int(of)].hours() }
+
+pub fn Lamp.set_age(edit self, hours: Hours) { @wear = [Wear.after(hours); 5] }
+
 // Runs the hardware for `heat.tick_ms`.
 pub fn Lamp.tick(edit self, ambient: Ambient) {
-  @housing.tick(@solve().drive.milliwatts(), ambient)
+  driven = @solve().drive
+  for each in Emitter.all {
+    @wear[Int(each)].tick(driven.level(each), @housing.temperature())
+  }
+
+  @housing.tick(driven.milliwatts(), ambient)
 }
 
 pub fn Lamp.light(self) -> Light {
@@ -72,5 +83,7 @@ pub fn Lamp.light(self) -> Light {
 fn Lamp.solve(self) -> Solution { dimmer.solve(@fade.current(), @strengths(), @temperature()) }
 
 fn Lamp.strengths(self) -> Strengths {
-  arrays.filled_by(index => Emitter.all[index].strength(@grades[index], @temperature()))
+  arrays.filled_by(
+    index => Emitter.all[index].strength(@grades[index], @temperature(), @wear[index].hours())
+  )
 }

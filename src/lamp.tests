@@ -32,8 +32,13 @@ fn Lamp.color_error(self, wanted: Color) -> F64 {
   (x / total - F64(wanted.x)).hypot(y / total - F64(wanted.y)) / 10_000.0
 }
 
-test "a lamp keeps its color all the way into overheating" (wanted: Color, grades: [Grade; 5]) {
+test "a lamp of any age keeps its color all the way into overheating" (
+  wanted: Color,
+  grades: [Grade; 5],
+  hours: Hours,
+) {
   var hot = Lamp { grades }
+  hot.set_age(hours)
   hot.request(Setting { color: wanted, brightness: full_brightness }, 0)
 
   // Pure blue draws so little that it takes over five of these ten minutes to overheat.
@@ -54,4 +59,10 @@ test "an overheated lamp settles without flickering" {
     hot.tick(6000)
     expect (hot.light().brightness - settled).abs() <= 15
   }
+}
+
+test "only the emitters that are lit grow older" {
+  var used = lamp_at(Emitter.red.color, full_brightness)
+  for _ in 0..2 * 36_000 { used.tick(heat.room_temperature) }
+  expect Emitter.all.map(each => used.age_hours(each)) == [1, 0, 0, 0, 0]
 }

@@ -123,6 +123,8 @@ test "a refused command changes nothing" {
     before = reports(`{"op":"status"}`)
     for bad in [
       `{"op":"set"}`,
+      `{"op":"age","hours":-1}`,
+      `{"op":"age","lamps":[1,4],"hours":1000}`,
       `{"op":"ambient","celsius":80.1}`,
       `{"op":"set","brightness":50,"fade_ms":-1}`,
       `{"op":"advance","ms":-1}`,
@@ -219,5 +221,19 @@ test "lamps warm up while nobody is calling" {
     scenarios.wait(2m)
     lamps = reports(`{"op":"status"}`)
     expect lamps[0].celsius > 40 and lamps[1].celsius == 25
+  })
+}
+
+test "an old lamp drives harder to make the same light, until it runs out" {
+  with_room(() => {
+    young = reports(`{"op":"set","color":{"xy":[0.25,0.15]},"brightness":60}`)[0]
+    aged = reports(`{"op":"age","lamps":[1],"hours":200000}`)[0]
+    expect aged.age_hours.blue == 200_000 and aged.drive.blue > young.drive.blue * 3 / 2
+    expect aged.actual.xy == (0.25, 0.15) and aged.actual.brightness == 60
+
+    full = reports(`{"op":"set","brightness":100}`)
+    expect full[0].limited_by == :emitters and full[0].actual.brightness < 95
+    expect full[0].actual.xy == (0.25, 0.15) and not full[0].approximated
+    expect full[1].actual.brightness == 100
   })
 }

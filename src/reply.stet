@@ -2,7 +2,7 @@
 import json { Json }
 import ./color { Color }
 import ./dimmer { Limit }
-import ./drive { Drive }
+import ./emitter { Emitter }
 import ./fade { Fade }
 import ./lamp { Lamp, Light }
 import ./room { Refusal, Room }
@@ -34,14 +34,15 @@ pub data LampReport {
   actual: LightReport,
   approximated: Bool,
   limited_by: Limit?,
-  drive: DriveReport,
+  drive: ByEmitter,
   watts: Thousandths,
   celsius: Hundredths,
+  age_hours: ByEmitter,
 }
 
 pub data FadeReport { reached: SettingReport, remaining_ms: Int }
 pub data LightReport { xy: Xy?, brightness: Hundredths, lumens: Thousandths }
-pub data DriveReport { red: Int, green: Int, blue: Int, warm_white: Int, cool_white: Int }
+pub data ByEmitter { red: Int, green: Int, blue: Int, warm_white: Int, cool_white: Int }
 pub data SettingReport { xy: Xy, brightness: Hundredths }
 
 pub fn lamps(room: Room, numbers: [Int]) -> Reply {
@@ -71,9 +72,10 @@ fn lamp_report(number: Int, lamp: Lamp) -> LampReport {
     actual: light_report(light),
     approximated: light.is_approximated,
     limited_by: light.limit,
-    drive: drive_report(light.drive),
+    drive: by_emitter(each => light.drive.level(each)),
     watts: Thousandths.units(light.drive.milliwatts()),
     celsius: Hundredths.units(lamp.temperature()),
+    age_hours: by_emitter(each => lamp.age_hours(each)),
   }
 }
 
@@ -90,13 +92,13 @@ fn light_report(light: Light) -> LightReport {
   }
 }
 
-fn drive_report(drive: Drive) -> DriveReport {
-  DriveReport {
-    red: drive.level(:red),
-    green: drive.level(:green),
-    blue: drive.level(:blue),
-    warm_white: drive.level(:warm_white),
-    cool_white: drive.level(:cool_white),
+fn by_emitter(value: fn(Emitter) -> Int) -> ByEmitter {
+  ByEmitter {
+    red: value(:red),
+    green: value(:green),
+    blue: value(:blue),
+    warm_white: value(:warm_white),
+    cool_white: value(:cool_white),
   }
 }
 

@@ -5,13 +5,20 @@ import ./color { Color, Kelvin, Rgb }
 import ./fade { FadeMs }
 import ./heat { Ambient }
 import ./setting { Brightness, Change }
+import ./wear { Hours }
 
 pub const max_size = 4096
 
 pub data Request { id: Int?, command: format.Flat<Command> }
 pub Request is Json
 
-pub type Command = status(Selection) | set(SetLight) | advance(Advance) | ambient(SetAmbient)
+pub type Command =
+  | status(Selection)
+  | set(SetLight)
+  | advance(Advance)
+  | ambient(SetAmbient)
+  | age(SetAge)
+
 pub Command is Json { tag = :member("op") }
 
 pub data Selection { lamps: List<Int>? }
@@ -24,6 +31,7 @@ pub data SetLight {
 } where color is not none or brightness is not none, "needs a color or a brightness"
 
 pub data SetAmbient { celsius: Celsius }
+pub data SetAge { lamps: List<Int>?, hours: Hours }
 pub data Advance { ms: AdvanceMs }
 
 // Other callers wait while the time is simulated, so one request can skip ten minutes at most.

@@ -4,6 +4,7 @@ import ./fade { FadeMs }
 import ./heat { Ambient, tick_ms }
 import ./lamp { Lamp }
 import ./setting { Change }
+import ./wear { Hours }
 
 // A report on this many lamps still fits in one datagram.
 pub const max_lamps = 100
@@ -43,6 +44,10 @@ pub fn Room.set(edit self, choice: List<Int>?, change: Change, fade_ms: FadeMs) 
     edit chosen = @lamps[number - 1]
     chosen.request(chosen.requested().changed_by(change), fade_ms)
   }
+}
+
+pub fn Room.set_age(edit self, choice: List<Int>?, hours: Hours) {
+  for number in @select(choice) { @lamps[number - 1].set_age(hours) }
 }
 
 // Ticks fall at fixed times, so how often callers look at the room makes no difference to it.

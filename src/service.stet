@@ -63,6 +63,7 @@ fn apply(edit room: Room, command: Command) {
     :set(light) => room.set(light.lamps, light.change(), light.fade_ms)
     :advance(span) => room.advance(span.ms)
     :ambient(air) => room.ambient = air.ambient()
+    :age(age) => room.set_age(age.lamps, age.hours)
   }
 }
 
@@ -71,6 +72,7 @@ fn describe(room: Room, command: Command) -> Reply {
   match command {
     :status(selection) => reply.lamps(room, room.select(selection.lamps))
     :set(light) => reply.lamps(room, room.select(light.lamps))
+    :age(age) => reply.lamps(room, room.select(age.lamps))
     :advance(_) | :ambient(_) => reply.lamps(room, room.select(none))
   }
 }

@@ -16,6 +16,7 @@ fn ask(socket: net.Socket, request: Str) -> json.Doc {
 }
 
 fn try_largest_room(socket: net.Socket) {
+  _ = ask(socket, `{"op":"age","hours":1000000}`)
   _ = ask(socket, `{"op":"ambient","celsius":80}`)
   _ = ask(socket, `{"op":"set","color":{"kelvin":4000},"brightness":100}`)
   _ = ask(socket, `{"op":"set","color":{"kelvin":6500},"fade_ms":86400000}`)
