@@ -237,3 +237,36 @@ test "an old lamp drives harder to make the same light, until it runs out" {
     expect full[1].actual.brightness == 100
   })
 }
+
+test "a scene restores what its lamps were asked for, and leaves the others alone" {
+  with_room(() => {
+    _ = ask(`{"op":"set","lamps":[1],"color":{"xy":[0.05,0.3]},"brightness":30}`)
+    _ = ask(`{"op":"set","lamps":[2],"brightness":60,"fade_ms":5000}`)
+    expect ask(`{"op":"save_scene","name":"fredagskväll","lamps":[1,2]}`).ok
+    _ = ask(`{"op":"recall_scene","name":"night"}`)
+    lamps = reports(`{"op":"recall_scene","name":"fredagskväll"}`)
+    expect lamps.map(report => report.actual.brightness) == [30, 60, 2]
+    expect lamps[0].requested.xy == (0.05, 0.3) and lamps[0].approximated
+  })
+}
+
+test "a scene can fade in over another fade, and ends as its direct recall does" {
+  with_room(() => {
+    _ = ask(`{"op":"recall_scene","name":"daylight","fade_ms":1000}`)
+    before = advance(333)
+    expect reports(`{"op":"recall_scene","name":"evening","fade_ms":2000}`)[0].drive == before.drive
+    ended = advance(2000)
+    expect reports(`{"op":"recall_scene","name":"evening"}`)[0] == ended
+  })
+}
+
+test "a deleted scene is gone" {
+  with_room(() => {
+    expect send(`{"op":"list_scenes"}`)
+      == `{"ok":true,"scenes":["daylight","evening","night","reading"]}`
+    expect send(`{"op":"delete_scene","name":"night"}`)
+      == `{"ok":true,"scenes":["daylight","evening","reading"]}`
+    expect ask(`{"op":"recall_scene","name":"night"}`).error?.code == :unknown_scene
+    expect ask(`{"op":"delete_scene","name":"night"}`).error?.code == :unknown_scene
+  })
+}

@@ -5,7 +5,8 @@ import ./dimmer { Limit }
 import ./emitter { Emitter }
 import ./fade { Fade }
 import ./lamp { Lamp, Light }
-import ./room { Refusal, Room }
+import ./room { Room, UnknownLamp }
+import ./scenes { SceneRefusal, max_scenes }
 import ./setting { Setting }
 
 pub type Hundredths = Decimal(2)
@@ -20,11 +21,12 @@ pub data Reply {
   time_ms: Int? = none,
   ambient_celsius: Hundredths? = none,
   lamps: List<LampReport>? = none,
+  scenes: List<Text>? = none,
 }
 
 pub Reply is Json
 
-pub type ProblemCode = bad_request | unknown_lamp
+pub type ProblemCode = bad_request | unknown_lamp | unknown_scene | too_many_scenes
 pub data Problem { code: ProblemCode, message: Text }
 
 pub data LampReport {
@@ -57,9 +59,14 @@ pub fn problem(code: ProblemCode, message: Str) -> Reply {
   Reply { ok: false, error: Problem { code, message } }
 }
 
-pub fn refused(refusal: Refusal) -> Reply {
+pub fn unknown_lamp(unknown: UnknownLamp) -> Reply {
+  problem(:unknown_lamp, "there's no lamp {unknown.number}")
+}
+
+pub fn scene_refused(refusal: SceneRefusal) -> Reply {
   match refusal {
-    :unknown_lamp(number) => problem(:unknown_lamp, "there's no lamp {number}")
+    :unknown_scene => problem(:unknown_scene, "no scene has that name")
+    :too_many_scenes => problem(:too_many_scenes, "the room already has {max_scenes} scenes")
   }
 }
 

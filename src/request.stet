@@ -4,6 +4,7 @@ import json { Json }
 import ./color { Color, Kelvin, Rgb }
 import ./fade { FadeMs }
 import ./heat { Ambient }
+import ./scenes { SceneName }
 import ./setting { Brightness, Change }
 import ./wear { Hours }
 
@@ -15,6 +16,10 @@ pub Request is Json
 pub type Command =
   | status(Selection)
   | set(SetLight)
+  | list_scenes
+  | save_scene(SaveScene)
+  | recall_scene(RecallScene)
+  | delete_scene(DeleteScene)
   | advance(Advance)
   | ambient(SetAmbient)
   | age(SetAge)
@@ -30,6 +35,9 @@ pub data SetLight {
   fade_ms: FadeMs = 0,
 } where color is not none or brightness is not none, "needs a color or a brightness"
 
+pub data SaveScene { name: SceneName, lamps: List<Int>? }
+pub data RecallScene { name: SceneName, fade_ms: FadeMs = 0 }
+pub data DeleteScene { name: SceneName }
 pub data SetAmbient { celsius: Celsius }
 pub data SetAge { lamps: List<Int>?, hours: Hours }
 pub data Advance { ms: AdvanceMs }

@@ -3,6 +3,7 @@ import random
 import ./fade { FadeMs }
 import ./heat { Ambient, tick_ms }
 import ./lamp { Lamp }
+import ./scenes { Scene, Scenes }
 import ./setting { Change }
 import ./wear { Hours }
 
@@ -11,10 +12,11 @@ pub const max_lamps = 100
 
 pub type LampCount = Int where 1 <= it <= max_lamps
 
-pub type Refusal = unknown_lamp(Int)
+pub data UnknownLamp { number: Int }
 
 pub type Room {
   lamps: List<Lamp>,
+  pub scenes: Scenes,
   pub readonly time_ms: Size = 0,
   pub ambient: Ambient = heat.room_temperature,
 }
@@ -22,18 +24,22 @@ pub type Room {
 // The same seed gives the same lamps.
 pub fn Room.new(lamp_count: LampCount, seed: Int) -> Room {
   var rng = random.new(seed)
-  Room { lamps: List.filled_by(lamp_count, _ => Lamp.new(edit rng)) }
+  Room {
+    lamps: List.filled_by(lamp_count, _ => Lamp.new(edit rng)),
+    scenes: Scenes.presets(lamp_numbers(lamp_count)),
+  }
 }
 
-// Lamps are numbered from 1.
+fn lamp_numbers(count: Size) -> List<Int> { List.filled_by(count, index => index + 1) }
+
 pub fn Room.lamp(self, number: Int) -> read Lamp { @lamps[number - 1] }
 
 // Returns the chosen lamps' numbers, in order and once each. No choice means every lamp.
-pub fn Room.select(self, choice: List<Int>?) -> List<Int> fails Refusal {
-  numbers = List.filled_by(@lamps.size, index => index + 1)
+pub fn Room.select(self, choice: List<Int>?) -> List<Int> {
+  numbers = lamp_numbers(@lamps.size)
   chosen = choice else return numbers
   for number in chosen {
-    if not numbers.has(number) { fail :unknown_lamp(number) }
+    if not numbers.has(number) { fail UnknownLamp { number } }
   }
 
   numbers.filter(number => chosen.has(number))
@@ -44,6 +50,15 @@ pub fn Room.set(edit self, choice: List<Int>?, change: Change, fade_ms: FadeMs) 
     edit chosen = @lamps[number - 1]
     chosen.request(chosen.requested().changed_by(change), fade_ms)
   }
+}
+
+pub fn Room.save_scene(edit self, name: Str, choice: List<Int>?) {
+  scene = Map.of(@select(choice), number => (number, @lamp(number).requested()))
+  @scenes.save(name, scene)
+}
+
+pub fn Room.recall_scene(edit self, name: Str, fade_ms: FadeMs) {
+  for number, wanted in @scenes.get(name) { @lamps[number - 1].request(wanted, fade_ms) }
 }
 
 pub fn Room.set_age(edit self, choice: List<Int>?, hours: Hours) {

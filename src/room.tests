@@ -8,5 +8,5 @@ test "time has the same effect however it's divided" (wanted: Color, gaps: [Gap]
   var left_alone = copy polled
   for gap in gaps { polled.advance(gap) }
   left_alone.advance(gaps.sum())
-  expect polled == left_alone
+  expect polled.lamps == left_alone.lamps and polled.time_ms == left_alone.time_ms
 }

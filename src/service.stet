@@ -1,11 +1,12 @@
 // Carries out requests on the room that all callers share. Each runs on a draft of the state, so
 // one that's refused or panics changes nothing.
 import json
-import shared_state { SharedState }
+import shared_state { SharedState, Visitor }
 import tasks
 import ./reply { Reply }
 import ./request { Command }
-import ./room { Room }
+import ./room { Room, UnknownLamp }
+import ./scenes { SceneRefusal }
 
 pub shared port Shared = SharedState<State>
 
@@ -13,11 +14,11 @@ pub shared port Shared = SharedState<State>
 pub type State { room: Room, synced_at: MonotonicTime? }
 
 pub fn new(take room: Room, has_manual_clock: Bool) -> SharedState<State> {
-  shared_state.new(State {
-    room,
-    synced_at: if has_manual_clock { none } else { Clock.monotonic() },
-  })
+  state = State { room, synced_at: if has_manual_clock { none } else { Clock.monotonic() } }
+  shared_state.new(state, State.visit_tables)
 }
+
+fn State.visit_tables(edit self, edit visitor: Visitor) { @room.scenes.visit_tables(edit visitor) }
 
 // Runs until it's canceled. Without it, the first request after a quiet night would have to wait
 // while the whole night was simulated.
@@ -45,7 +46,10 @@ fn run(command: Command) -> Reply {
     apply(edit state.room, command)
     describe(state.room, command)
   }) catch refusal {
-    reply.refused(refusal)
+    match refusal {
+      UnknownLamp(unknown) => reply.unknown_lamp(unknown)
+      SceneRefusal(reason) => reply.scene_refused(reason)
+    }
   }
 }
 
@@ -59,8 +63,11 @@ fn State.catch_up(edit self, now: MonotonicTime) {
 
 fn apply(edit room: Room, command: Command) {
   match command {
-    :status(_) => {}
+    :status(_) | :list_scenes => {}
     :set(light) => room.set(light.lamps, light.change(), light.fade_ms)
+    :save_scene(scene) => room.save_scene(scene.name, scene.lamps)
+    :recall_scene(scene) => room.recall_scene(scene.name, scene.fade_ms)
+    :delete_scene(scene) => room.scenes.delete(scene.name)
     :advance(span) => room.advance(span.ms)
     :ambient(air) => room.ambient = air.ambient()
     :age(age) => room.set_age(age.lamps, age.hours)
@@ -73,6 +80,7 @@ fn describe(room: Room, command: Command) -> Reply {
     :status(selection) => reply.lamps(room, room.select(selection.lamps))
     :set(light) => reply.lamps(room, room.select(light.lamps))
     :age(age) => reply.lamps(room, room.select(age.lamps))
-    :advance(_) | :ambient(_) => reply.lamps(room, room.select(none))
+    :list_scenes | :save_scene(_) | :delete_scene(_) => Reply { scenes: room.scenes.names() }
+    :recall_scene(_) | :advance(_) | :ambient(_) => reply.lamps(room, room.select(none))
   }
 }

@@ -1,0 +1,51 @@
+// Named settings for some or all of the lamps.
+import shared_state { Table, Visitor }
+import ./color { Kelvin }
+import ./setting { Brightness, Setting }
+
+// A list of this many names still fits in one datagram, however they're escaped.
+pub const max_scenes = 150
+
+pub type SceneName = Text where 1 <= it.size <= 64
+
+// Settings by lamp number. They aren't drive levels, so a scene looks the same as its lamps age.
+pub type Scene = Map<Int, Setting>
+
+pub type SceneRefusal = unknown_scene | too_many_scenes
+
+table Preset | kelvin: Kelvin | brightness: Brightness {
+  daylight   | 6500           | 8000
+  reading    | 4000           | 7000
+  evening    | 2700           | 4000
+  night      | 2000           | 200
+}
+
+pub type Scenes { by_name: Table<Text, Scene> = Table() }
+
+pub fn Scenes.visit_tables(edit self, edit visitor: Visitor) { @by_name.visit(edit visitor) }
+
+pub fn Scenes.presets(lamp_numbers: [Int]) -> Scenes {
+  var scenes = Scenes {}
+  for preset in Preset.all {
+    wanted = Setting { color: color.from_kelvin(preset.kelvin), brightness: preset.brightness }
+    scenes.by_name.put(preset.name, Map.of(lamp_numbers, number => (number, wanted)))
+  }
+
+  scenes
+}
+
+pub fn Scenes.names(self) -> List<Text> { @by_name.keys().sorted() }
+
+pub fn Scenes.get(self, name: Str) -> Scene fails SceneRefusal {
+  @by_name.get(name) else fail :unknown_scene
+}
+
+pub fn Scenes.save(edit self, name: Str, take scene: Scene) fails SceneRefusal {
+  if @by_name.size() >= max_scenes and not @by_name.has(name) { fail :too_many_scenes }
+  @by_name.put(name, scene)
+}
+
+pub fn Scenes.delete(edit self, name: Str) fails SceneRefusal {
+  if not @by_name.has(name) { fail :unknown_scene }
+  @by_name.remove(name)
+}
