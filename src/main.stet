@@ -35,7 +35,7 @@ fn next_datagram(socket: net.Socket) -> tasks.Next<Datagram> {
 fn handle_datagram(socket: net.Socket, datagram: Datagram) {
   endpoint = datagram.sender.endpoint() else return
   if not is_served(endpoint.address) { return }
-  answer = service.respond(datagram.bytes) else return
+  answer = service.respond(endpoint, datagram.bytes) else return
   if Udp.reply(socket, datagram.sender, answer) is :refused {
     Log.line("the system refused to send a reply of {answer.size} bytes")
   }

@@ -270,3 +270,32 @@ test "a deleted scene is gone" {
     expect ask(`{"op":"delete_scene","name":"night"}`).error?.code == :unknown_scene
   })
 }
+
+test "a late copy of a command doesn't undo the one after it" {
+  with_room(() => {
+    _ = ask(`{"id":1,"op":"set","brightness":10}`)
+    _ = ask(`{"id":2,"op":"set","brightness":20}`)
+    expect reports(`{"id":1,"op":"set","brightness":10}`)[0].requested.brightness == 20
+  })
+}
+
+test "only the same command, with an id and from the same caller, is a repeat" {
+  with_room(() => {
+    udp_connect_to("other", 8090)
+    expect ask(`{"id":1,"op":"advance","ms":1}`).time_ms == 1
+    expect ask(`{"id":1,"op":"advance","ms":1}`).time_ms == 1
+    expect ask(`{"id":1,"op":"advance","ms":1}`, "other").time_ms == 2
+    expect ask(`{"id":1,"op":"advance","ms":2}`).time_ms == 4
+    expect ask(`{"op":"advance","ms":1}`).time_ms == 5
+    expect ask(`{"op":"advance","ms":1}`).time_ms == 6
+  })
+}
+
+test "a retry succeeds if the first try did, and is tried afresh if that was refused" {
+  with_room(() => {
+    for _ in 0..2 { expect ask(`{"id":1,"op":"delete_scene","name":"night"}`).ok }
+    for _ in 0..2 {
+      expect not ask(`{"id":2,"op":"recall_scene","name":"night"}`).ok
+    }
+  })
+}

@@ -26,6 +26,8 @@ pub type Command =
 
 pub Command is Json { tag = :member("op") }
 
+pub fn Command.is_query(self) -> Bool { self is :status(_) | :list_scenes }
+
 pub data Selection { lamps: List<Int>? }
 
 pub data SetLight {

@@ -1,8 +1,10 @@
 // Carries out requests on the room that all callers share. Each runs on a draft of the state, so
 // one that's refused or panics changes nothing.
+import addr
 import json
 import shared_state { SharedState, Visitor }
 import tasks
+import ./recent { Recent, Sent }
 import ./reply { Reply }
 import ./request { Command }
 import ./room { Room, UnknownLamp }
@@ -11,14 +13,17 @@ import ./scenes { SceneRefusal }
 pub shared port Shared = SharedState<State>
 
 // `synced_at` is the real time that the room has caught up with. It's none for a manual clock.
-pub type State { room: Room, synced_at: MonotonicTime? }
+pub type State { room: Room, synced_at: MonotonicTime?, recent: Recent = Recent.new() }
 
 pub fn new(take room: Room, has_manual_clock: Bool) -> SharedState<State> {
   state = State { room, synced_at: if has_manual_clock { none } else { Clock.monotonic() } }
   shared_state.new(state, State.visit_tables)
 }
 
-fn State.visit_tables(edit self, edit visitor: Visitor) { @room.scenes.visit_tables(edit visitor) }
+fn State.visit_tables(edit self, edit visitor: Visitor) {
+  @room.scenes.visit_tables(edit visitor)
+  @recent.visit_tables(edit visitor)
+}
 
 // Runs until it's canceled. Without it, the first request after a quiet night would have to wait
 // while the whole night was simulated.
@@ -30,9 +35,9 @@ pub fn keep_time() {
 
 // Returns the reply to a datagram. Only requests get one, since two servers that replied to each
 // other's errors would never stop.
-pub fn respond(datagram: [u8]) -> Text? {
+pub fn respond(sender: addr.Endpoint, datagram: [u8]) -> Text? {
   (id, answer) = match request.parse(datagram) {
-    :valid(id, command) => (id, run(command))
+    :valid(id, command) => (id, run(id, command, Sent { sender, datagram }))
     :invalid(id, reason) => (id, reply.problem(:bad_request, reason))
     :not_a_request => return none
   }
@@ -40,10 +45,13 @@ pub fn respond(datagram: [u8]) -> Text? {
   json.encode(Reply { ..answer, id })
 }
 
-fn run(command: Command) -> Reply {
+// A repeat isn't carried out, and is told how things stand now.
+fn run(id: Int?, command: Command, sent: Sent) -> Reply {
   shared_state.change(Shared, (state, _) => {
-    state.catch_up(Clock.monotonic())
-    apply(edit state.room, command)
+    now = Clock.monotonic()
+    state.catch_up(now)
+    is_repeat = id is not none and not command.is_query() and not state.recent.add(sent, now)
+    if not is_repeat { apply(edit state.room, command) }
     describe(state.room, command)
   }) catch refusal {
     match refusal {
