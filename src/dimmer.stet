@@ -12,7 +12,7 @@ import ./setting { Setting, full_brightness }
 // is in reserve, so that lamps still match when one is weaker, warmer or older.
 const rated_percent = 65
 
-// No color is rated for more, so the usual whites are all equally bright.
+// No color is rated for more, so neutral and cool whites are all equally bright.
 const max_rated_millilumens = 800_000
 
 // Why a lamp gives less light than it was asked for.
@@ -27,6 +27,8 @@ pub fn rated_millilumens(wanted: Color) -> Int {
 }
 
 pub fn solve(aim: Setting, strengths: Strengths, temperature: Temperature) -> Solution {
+  claim result.drive.milliwatts() <= heat.safe_milliwatts(temperature)
+
   mix = mixer.brightest(gamut.nearest(aim.color), strengths)
   asked = rated_millilumens(aim.color) * aim.brightness * (whole / full_brightness)
     / mix.millilumens(strengths)

@@ -22,6 +22,8 @@ pub fn Drive.level(self, of: Emitter) -> Level { @levels[Int(of)] }
 
 // Dims every emitter by the same fraction, which keeps the color.
 pub fn Drive.dimmed(self, fraction: Fraction) -> Drive {
+  claim result.load() * whole <= @load() * fraction
+
   Drive { levels: arrays.map(@levels, level => Level(level * fraction / whole)) }
 }
 
