@@ -28,6 +28,7 @@ pub fn rated_millilumens(wanted: Color) -> Int {
 
 pub fn solve(aim: Setting, strengths: Strengths, temperature: Temperature) -> Solution {
   claim result.drive.milliwatts() <= heat.safe_milliwatts(temperature)
+  claim if aim.brightness == 0 { result.drive == drive.dark }
 
   mix = mixer.brightest(gamut.nearest(aim.color), strengths)
   asked = rated_millilumens(aim.color) * aim.brightness * (whole / full_brightness)

@@ -20,6 +20,9 @@ pub fn Fade.at_rest(setting: Setting) -> Fade {
 // The setting that the fade has reached.
 pub fn Fade.current(self) -> Setting {
   claim if @remaining_ms == 0 { result == @target }
+  claim @is_on_course(result.brightness, @origin.brightness, @target.brightness)
+  claim @is_on_course(result.color.x, @origin.color.x, @target.color.x)
+  claim @is_on_course(result.color.y, @origin.color.y, @target.color.y)
 
   if @remaining_ms == 0 { return @target }
   Setting {
@@ -33,6 +36,12 @@ pub fn Fade.current(self) -> Setting {
 
 // Heads for a new target from wherever the fade has got to.
 pub fn Fade.redirect(edit self, target: Setting, duration_ms: FadeMs) {
+  claim @target == target and @remaining_ms == duration_ms
+  claim if duration_ms > 0 {
+    @current().brightness == (old self).current().brightness
+      and (@current().brightness == 0 or @current() == (old self).current())
+  }
+
   reached = @current()
 
   // A dark lamp has no color to leave, and shouldn't come up through the one that it last had.
@@ -44,4 +53,10 @@ pub fn Fade.advance(edit self, ms: Size) { @remaining_ms -= min(ms, @remaining_m
 
 fn Fade.between(self, start: Int, end: Int) -> Int {
   start + (end - start) * (@duration_ms - @remaining_ms) / @duration_ms
+}
+
+// Whether `value` is within one unit of where an even fade from `start` to `end` would be by now.
+spec fn Fade.is_on_course(self, value: Int, start: Int, end: Int) -> Bool {
+  exact = start * @remaining_ms + end * (@duration_ms - @remaining_ms)
+  (value * @duration_ms - exact).abs() <= @duration_ms
 }

@@ -37,9 +37,23 @@ pub fn Lamp.new(edit rng: random.Rng) -> Lamp {
 
 pub fn Lamp.requested(self) -> Setting { @fade.target }
 
-pub fn Lamp.request(edit self, wanted: Setting, fade_ms: FadeMs) { @fade.redirect(wanted, fade_ms) }
+pub fn Lamp.request(edit self, wanted: Setting, fade_ms: FadeMs) {
+  claim @requested() == wanted
 
-pub fn Lamp.advance_fade(edit self, ms: Size) { @fade.advance(ms) }
+  // Starting a fade never causes a jump, even in the middle of another.
+  claim if (old self).light() returns before {
+    if @light() returns after { fade_ms == 0 or after.drive == before.drive }
+  }
+
+  @fade.redirect(wanted, fade_ms)
+}
+
+pub fn Lamp.advance_fade(edit self, ms: Size) {
+  claim @requested() == (old self).requested()
+  claim @fade.remaining_ms == max(old @fade.remaining_ms - ms, 0)
+
+  @fade.advance(ms)
+}
 
 pub fn Lamp.temperature(self) -> Temperature { @housing.temperature() }
 
@@ -49,6 +63,8 @@ pub fn Lamp.set_age(edit self, hours: Hours) { @wear = [Wear.after(hours); 5] }
 
 // Runs the hardware for `heat.tick_ms`.
 pub fn Lamp.tick(edit self, ambient: Ambient) {
+  claim @fade == old @fade
+
   driven = @solve().drive
   for each in Emitter.all {
     @wear[Int(each)].tick(driven.level(each), @housing.temperature())
@@ -59,6 +75,7 @@ pub fn Lamp.tick(edit self, ambient: Ambient) {
 
 pub fn Lamp.light(self) -> Light {
   claim if not gamut.is_reachable(@requested().color) { result.is_approximated }
+  claim result.drive == @solve().drive
 
   aim = @fade.current()
   solution = @solve()
@@ -86,4 +103,15 @@ fn Lamp.strengths(self) -> Strengths {
   arrays.filled_by(
     index => Emitter.all[index].strength(@grades[index], @temperature(), @wear[index].hours())
   )
+}
+
+// Whatever a lamp has been through, once its fade has ended it has the drive levels that a direct
+// command for the same setting gives it. This is here for its claim, and nothing calls it.
+pub fn ends_as_direct_command(faded: Lamp) -> Bool {
+  require faded.fade.remaining_ms == 0
+  claim result
+
+  var commanded = copy faded
+  commanded.request(faded.requested(), 0)
+  commanded.light().drive == faded.light().drive
 }
