@@ -1,5 +1,6 @@
 // Turns a setting into drive levels. The color is settled first, and every limit is then met by
 // dimming that one mix, so a limit costs brightness and not color.
+import ./balance
 import ./color { Color }
 import ./drive { Drive, Fraction, whole }
 import ./emitter { Strengths }
@@ -30,7 +31,16 @@ pub fn solve(aim: Setting, strengths: Strengths, temperature: Temperature) -> So
   claim result.drive.milliwatts() <= heat.safe_milliwatts(temperature)
   claim if aim.brightness == 0 { result.drive == drive.dark }
 
+  // However hot or weak the lamp is, only rounding keeps it from the color.
+  claim balance.makes(result.drive, gamut.nearest(aim.color), strengths, 2)
+
   mix = mixer.brightest(gamut.nearest(aim.color), strengths)
+  prove every fraction: Fraction {
+    balance.makes(mix.dimmed(fraction), gamut.nearest(aim.color), strengths, 2)
+  } by {
+    balance.dimming_keeps_color(mix, fraction, gamut.nearest(aim.color), strengths)
+  }
+
   asked = rated_millilumens(aim.color) * aim.brightness * (whole / full_brightness)
     / mix.millilumens(strengths)
   safe = heat.safe_milliwatts(temperature) * drive.full_level * whole / mix.load()

@@ -1,6 +1,7 @@
 // One lamp: what it was asked for, the state of its hardware, and the light that results.
 import arrays
 import random
+import ./balance
 import ./color { Color }
 import ./dimmer { Limit, Solution }
 import ./drive { Drive }
@@ -76,6 +77,7 @@ pub fn Lamp.tick(edit self, ambient: Ambient) {
 pub fn Lamp.light(self) -> Light {
   claim if not gamut.is_reachable(@requested().color) { result.is_approximated }
   claim result.drive == @solve().drive
+  claim balance.makes(result.drive, gamut.nearest(@fade.current().color), @strengths(), 2)
 
   aim = @fade.current()
   solution = @solve()

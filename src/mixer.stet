@@ -5,6 +5,9 @@
 // shape: draw a line through two emitters, drive those on the color's side of it in full, leave
 // those on the other side off, and use the two to balance the mix. No three emitters are in line,
 // so there's just one optimum, and it moves smoothly as the color and the strengths change.
+part proofs/mixer
+
+import ./balance { Axis }
 import ./color { Color, turn }
 import ./drive { Drive, full_level }
 import ./emitter { Emitter, Strengths }
@@ -12,6 +15,7 @@ import ./gamut
 
 pub fn brightest(wanted: Color, strengths: Strengths) -> Drive {
   require gamut.is_reachable(wanted)
+  claim balance.makes(result, wanted, strengths, 1)
 
   for first in Emitter.all {
     for second in Emitter.all {
@@ -25,19 +29,33 @@ pub fn brightest(wanted: Color, strengths: Strengths) -> Drive {
 // Drives the emitters to the left of the line from `first` to `second` in full, and solves for
 // those two by Cramer's rule. Returns none if the color isn't on that side, or they can't do it.
 fn balanced_by(first: Emitter, second: Emitter, wanted: Color, strengths: Strengths) -> Drive? {
+  claim if result is some(found) { balance.makes(found, wanted, strengths, 1) }
+
   determinant = turn(first.color, second.color, wanted)
   if determinant <= 0 { return none }
 
+  spec problem = Problem { first, second, wanted, strengths }
   var mix = drive.dark, first_needed = 0, second_needed = 0
-  for other in Emitter.all {
+  for index, other in Emitter.all {
+    invariant mix.level(first) == 0 and mix.level(second) == 0
+    invariant every axis: Axis { problem.cancels(mix, first_needed, second_needed, axis) }
+    invariant every later in index..5 { mix.levels[later] == 0 }
+
     if turn(first.color, second.color, other.color) <= 0 { continue }
+    spec before = mix
     mix.levels[Int(other)] = full_level
+    proof still_cancels(problem, before, mix, other, first_needed, second_needed, :x)
+    proof still_cancels(problem, before, mix, other, first_needed, second_needed, :y)
     first_needed += strengths[Int(other)] * turn(second.color, other.color, wanted)
     second_needed += strengths[Int(other)] * turn(other.color, first.color, wanted)
   }
 
+  spec others = mix
   mix.levels[Int(first)] = try level_for(first_needed, strengths[Int(first)] * determinant)
+  spec with_first = mix
   mix.levels[Int(second)] = try level_for(second_needed, strengths[Int(second)] * determinant)
+  proof ends_balanced(problem, others, with_first, mix, first_needed, second_needed, :x)
+  proof ends_balanced(problem, others, with_first, mix, first_needed, second_needed, :y)
   mix
 }
 

@@ -1,0 +1,99 @@
+// What it means for drive levels to make a color, and the lemmas that the proofs of it need. None
+// of this runs.
+//
+// A mix's color is its emitters' center of gravity on the xy diagram. So it's the wanted color just
+// when their pulls away from that color cancel, along each axis.
+import ./color { Color, turn }
+import ./drive { Drive, Fraction, full_level, whole }
+import ./emitter { Emitter, Strengths }
+
+pub type Axis = x | y
+
+// Whether the mix is off its color by no more than `levels` drive levels of each emitter explain.
+pub spec fn makes(mix: Drive, wanted: Color, strengths: Strengths, levels: Int) -> Bool {
+  every axis: Axis {
+    pull(mix, wanted, strengths, axis).abs() <= levels * slack(wanted, strengths, axis)
+  }
+}
+
+pub spec fn pull(mix: Drive, wanted: Color, strengths: Strengths, axis: Axis) -> Int {
+  Emitter.all.sum(each => mix.level(each) * pull_per_level(each, wanted, strengths, axis))
+}
+
+// The most that the pull can change if each emitter moves by one level.
+pub spec fn slack(wanted: Color, strengths: Strengths, axis: Axis) -> Int {
+  Emitter.all.sum(each => pull_per_level(each, wanted, strengths, axis).abs())
+}
+
+pub spec fn pull_per_level(of: Emitter, wanted: Color, strengths: Strengths, axis: Axis) -> Int {
+  strengths[Int(of)] * offset(of.color, wanted, axis)
+}
+
+pub spec fn offset(point: Color, wanted: Color, axis: Axis) -> Int {
+  match axis {
+    :x => point.x - wanted.x
+    :y => point.y - wanted.y
+  }
+}
+
+pub proof fn dimming_keeps_color(
+  mix: Drive,
+  fraction: Fraction,
+  wanted: Color,
+  strengths: Strengths,
+) {
+  require makes(mix, wanted, strengths, 1)
+  claim makes(mix.dimmed(fraction), wanted, strengths, 2)
+
+  dimming_on_axis(mix, fraction, wanted, strengths, :x)
+  dimming_on_axis(mix, fraction, wanted, strengths, :y)
+}
+
+proof fn dimming_on_axis(
+  mix: Drive,
+  fraction: Fraction,
+  wanted: Color,
+  strengths: Strengths,
+  axis: Axis,
+) {
+  require pull(mix, wanted, strengths, axis).abs() <= slack(wanted, strengths, axis)
+  claim pull(mix.dimmed(fraction), wanted, strengths, axis).abs()
+    <= 2 * slack(wanted, strengths, axis)
+
+  dimming_error(mix.level(:red), fraction, pull_per_level(:red, wanted, strengths, axis))
+  dimming_error(mix.level(:green), fraction, pull_per_level(:green, wanted, strengths, axis))
+  dimming_error(mix.level(:blue), fraction, pull_per_level(:blue, wanted, strengths, axis))
+  dimming_error(
+    mix.level(:warm_white),
+    fraction,
+    pull_per_level(:warm_white, wanted, strengths, axis),
+  )
+  dimming_error(
+    mix.level(:cool_white),
+    fraction,
+    pull_per_level(:cool_white, wanted, strengths, axis),
+  )
+  before = pull(mix, wanted, strengths, axis)
+  after = pull(mix.dimmed(fraction), wanted, strengths, axis)
+  errors_add(before, after, fraction, slack(wanted, strengths, axis))
+}
+
+proof fn dimming_error(level: Int, fraction: Int, per_level: Int) {
+  require level >= 0, fraction >= 0
+  claim (level * fraction / whole * per_level * whole - level * per_level * fraction).abs()
+    <= whole * per_level.abs()
+
+  product_bound(level * fraction / whole * whole - level * fraction, whole, per_level)
+}
+
+proof fn errors_add(before: Int, after: Int, fraction: Fraction, most: Int) {
+  require before.abs() <= most, (after * whole - before * fraction).abs() <= whole * most
+  claim after.abs() <= 2 * most
+
+  product_bound(fraction, whole, before)
+}
+
+pub proof fn product_bound(value: Int, most: Int, factor: Int) {
+  require value.abs() <= most
+  claim (value * factor).abs() <= most * factor.abs()
+}
