@@ -46,7 +46,7 @@ pub proof fn dimming_keeps_color(
   claim makes(mix.dimmed(fraction), wanted, strengths, 2)
 
   dimming_on_axis(mix, fraction, wanted, strengths, :x)
-  dimming_on_axis(mix, fraction, wanted, strengths, :y)
+  dimming_on_axis(mix, fraction, wanted, strengths, :y)  // The argument is the same on both axes.
 }
 
 proof fn dimming_on_axis(
@@ -82,18 +82,9 @@ proof fn dimming_error(level: Int, fraction: Int, per_level: Int) {
   require level >= 0, fraction >= 0
   claim (level * fraction / whole * per_level * whole - level * per_level * fraction).abs()
     <= whole * per_level.abs()
-
-  product_bound(level * fraction / whole * whole - level * fraction, whole, per_level)
 }
 
 proof fn errors_add(before: Int, after: Int, fraction: Fraction, most: Int) {
   require before.abs() <= most, (after * whole - before * fraction).abs() <= whole * most
   claim after.abs() <= 2 * most
-
-  product_bound(fraction, whole, before)
-}
-
-pub proof fn product_bound(value: Int, most: Int, factor: Int) {
-  require value.abs() <= most
-  claim (value * factor).abs() <= most * factor.abs()
 }

@@ -36,10 +36,9 @@ fn balanced_by(first: Emitter, second: Emitter, wanted: Color, strengths: Streng
 
   spec problem = Problem { first, second, wanted, strengths }
   var mix = drive.dark, first_needed = 0, second_needed = 0
-  for index, other in Emitter.all {
+  for other in Emitter.all {
     invariant mix.level(first) == 0 and mix.level(second) == 0
     invariant every axis: Axis { problem.cancels(mix, first_needed, second_needed, axis) }
-    invariant every later in index..5 { mix.levels[later] == 0 }
 
     if turn(first.color, second.color, other.color) <= 0 { continue }
     spec before = mix

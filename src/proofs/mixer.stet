@@ -41,10 +41,8 @@ proof fn lighting_adds_pull(
 ) {
   require lights(before, after, lit)
   claim problem.pull(after, axis)
-      == problem.pull(before, axis)
-        + after.level(lit) * problem.strengths[Int(lit)] * problem.offset(lit, axis) by {
-    cases lit
-  }
+    == problem.pull(before, axis)
+      + after.level(lit) * problem.strengths[Int(lit)] * problem.offset(lit, axis)
 }
 
 proof fn cramers_rule(a: Color, b: Color, c: Color, wanted: Color, axis: Axis) {
@@ -106,12 +104,6 @@ proof fn zeros_add(
   claim (pull + full_level * strength * offsets.2) * turns.2 + full_level * (
     (needed.0 + strength * turns.0) * offsets.0 + (needed.1 + strength * turns.1) * offsets.1
   ) == 0
-
-  balance.product_bound(
-    turns.0 * offsets.0 + turns.1 * offsets.1 + turns.2 * offsets.2,
-    0,
-    strength,
-  )
 }
 
 proof fn rounding_error(needed: Int, strength: Int, determinant: Int, level: Int, offset: Int) {
@@ -119,12 +111,6 @@ proof fn rounding_error(needed: Int, strength: Int, determinant: Int, level: Int
   require level == needed * full_level / (strength * determinant)
   claim (level * strength * offset * determinant - full_level * needed * offset).abs()
     <= determinant * (strength * offset).abs()
-
-  balance.product_bound(
-    level * (strength * determinant) - needed * full_level,
-    strength * determinant,
-    offset,
-  )
 }
 
 proof fn divide_bound(value: Int, most: Int, divisor: Int) {
