@@ -1,5 +1,4 @@
 // Drive levels, and the light and the heat that come of them.
-import arrays
 import ./color { Color }
 import ./emitter { Emitter, Strengths }
 
@@ -24,7 +23,7 @@ pub fn Drive.level(self, of: Emitter) -> Level { @levels[Int(of)] }
 pub fn Drive.dimmed(self, fraction: Fraction) -> Drive {
   claim result.load() * whole <= @load() * fraction
 
-  Drive { levels: arrays.map(@levels, level => Level(level * fraction / whole)) }
+  Drive { levels: emitter.tabulate(each => Level(@level(each) * fraction / whole)) }
 }
 
 // The power that's drawn, in milliwatts times `full_level` so that it's exact.

@@ -1,5 +1,4 @@
 // The five kinds of emitter that every lamp has.
-import arrays
 import random
 import ./color { Color }
 import ./heat { Temperature }
@@ -13,6 +12,11 @@ pub table Emitter | color: Color               | lumens: Int | milliwatts: Int |
   blue            | Color { x: 1355, y: 399 }  | 45          | 2500            | 1          | 55
   warm_white      | Color { x: 4599, y: 4106 } | 600         | 5500            | 2          | 35
   cool_white      | Color { x: 3135, y: 3237 } | 650         | 5500            | 2          | 45
+}
+
+// Returns a value for each emitter, in the order of `Emitter.all`.
+pub fn tabulate<T: Plain>(value: fn(Emitter) -> T) -> [T; 5] {
+  [value(:red), value(:green), value(:blue), value(:warm_white), value(:cool_white)]
 }
 
 // How much light an emitter gives at full drive, as X + Y + Z in hundredths of a lumen. Unlike
@@ -42,4 +46,4 @@ fn Emitter.typical_strength(self) -> Strength {
   @lumens * strength_per_lumen * color.scale / @color.y
 }
 
-pub const typical: Strengths = arrays.filled_by(index => Emitter.all[index].typical_strength())
+pub const typical: Strengths = tabulate(each => each.typical_strength())

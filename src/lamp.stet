@@ -1,5 +1,4 @@
 // One lamp: what it was asked for, the state of its hardware, and the light that results.
-import arrays
 import random
 import ./balance
 import ./color { Color }
@@ -33,7 +32,7 @@ pub data Light {
 }
 
 pub fn Lamp.new(edit rng: random.Rng) -> Lamp {
-  Lamp { grades: arrays.filled_by(_ => emitter.random_grade(edit rng)) }
+  Lamp { grades: emitter.tabulate(_ => emitter.random_grade(edit rng)) }
 }
 
 pub fn Lamp.requested(self) -> Setting { @fade.target }
@@ -102,9 +101,7 @@ pub fn Lamp.light(self) -> Light {
 fn Lamp.solve(self) -> Solution { dimmer.solve(@fade.current(), @strengths(), @temperature()) }
 
 fn Lamp.strengths(self) -> Strengths {
-  arrays.filled_by(
-    index => Emitter.all[index].strength(@grades[index], @temperature(), @wear[index].hours())
-  )
+  emitter.tabulate(each => each.strength(@grades[Int(each)], @temperature(), @age_hours(each)))
 }
 
 // Whatever a lamp has been through, once its fade has ended it has the drive levels that a direct

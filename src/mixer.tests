@@ -1,10 +1,8 @@
-import arrays
-
 // From the weakest that heat and age can leave an emitter, to the strongest that cold can make it.
 type Percent = Int where 25 <= it <= 140
 
 fn strengths_at(percents: [Percent; 5]) -> Strengths {
-  arrays.filled_by(index => emitter.Strength(emitter.typical[index] * percents[index] / 100))
+  emitter.tabulate(of => emitter.Strength(emitter.typical[Int(of)] * percents[Int(of)] / 100))
 }
 
 fn expect_mixed(wanted: Color, strengths: Strengths) {
