@@ -1,6 +1,44 @@
+import ./dimmer
+
 test "frequent requests don't slow the room's clock" {
   start = Clock.monotonic()
   var state = State { room: Room.new(1, 1), synced_at: start }
   for count in 1..=1000 { state.catch_up(start + 700us * count) }
   expect state.room.time_ms == 700
+}
+
+fn starts_fade(command: Command) -> Bool {
+  match command {
+    :set(light) => light.fade_ms > 0
+    :recall_scene(scene) => scene.fade_ms > 0
+    else => false
+  }
+}
+
+test "what callers are told keeps the rules, whatever they ask for" (
+  seed: Int,
+  commands: [Command],
+) {
+  var played = Room.new(1, seed)
+  played.recall_scene("daylight", 60_000)
+  for command in commands {
+    before = played.lamp(1).light().drive
+    apply(edit played, command) catch _ { continue }
+    if starts_fade(command) { expect played.lamp(1).light().drive == before }
+
+    for report in reply.lamps(played, [1]).lamps else panic("the lamp is reported") {
+      expect report.celsius < 90
+      aim = report.fade?.reached else report.requested
+      expect report.actual.brightness <= aim.brightness
+
+      // Levels are rounded down twice, and two levels of every emitter come to under 0.06 lumens.
+      reached = played.lamp(1).fade.current()
+      asked = dimmer.rated_millilumens(reached.color) * reached.brightness / 10_000
+      expect report.limited_by is not none or asked - report.actual.lumens.units <= 60
+
+      if report.actual.xy is some((x, y)) and not report.approximated {
+        expect (x - aim.xy.0).abs() <= 0.001 and (y - aim.xy.1).abs() <= 0.001
+      }
+    }
+  }
 }

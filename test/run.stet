@@ -28,6 +28,15 @@ fn try_largest_room(socket: net.Socket) {
   if last.at("approximated").bool() { panic("the last lamp lost its color") }
 }
 
+// Each reply lists every name, and these take six bytes of JSON for most of their 64. With the four
+// presets, they fill the room's quota.
+fn try_longest_scene_list(socket: net.Socket) {
+  for index in 0..146 {
+    name = `\u0001`.repeat(61) + index.zero_pad(3)
+    _ = ask(socket, `{"op":"save_scene","name":"` + name + `"}`)
+  }
+}
+
 fn main() {
   program = Env.get("PROGRAM") else panic("PROGRAM isn't set")
   port = settings.port("PORT") else panic("PORT isn't set")
@@ -38,5 +47,6 @@ fn main() {
 
   :ok(socket) = Udp.connect("127.0.0.1", port) else panic("there's no socket to call from")
   try_largest_room(socket)
+  try_longest_scene_list(socket)
   if exec.stop(server, :term, 10s) is not :exited(0) { panic("the server didn't stop cleanly") }
 }
