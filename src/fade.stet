@@ -49,7 +49,11 @@ pub fn Fade.redirect(edit self, target: Setting, duration_ms: FadeMs) {
   self = Fade { origin, target, duration_ms, remaining_ms: duration_ms }
 }
 
-pub fn Fade.advance(edit self, ms: Size) { @remaining_ms -= min(ms, @remaining_ms) }
+pub fn Fade.advance(edit self, ms: Size) {
+  claim self == Fade { ..old self, remaining_ms: @remaining_ms }
+
+  @remaining_ms -= min(ms, @remaining_ms)
+}
 
 fn Fade.between(self, start: Int, end: Int) -> Int {
   start + (end - start) * (@duration_ms - @remaining_ms) / @duration_ms
