@@ -1,7 +1,7 @@
 // These tests run the real main on a simulated network and clock.
 import json
 import server/scenarios { checkpoint, send_sigterm, udp_connect_to, write_bytes }
-import ./reply { LampReport, Reply }
+import ./reply { FadeReport, Hundredths, LampReport, Reply, SettingReport, Xy }
 
 with scenarios
 
@@ -175,6 +175,104 @@ test "an interrupted fade turns around where it was" {
     turned = reports(`{"op":"set","color":{"kelvin":6500},"brightness":0,"fade_ms":1000}`)[0]
     expect turned.drive == halfway.drive
     expect advance(500).actual.brightness == 20
+  })
+}
+
+// Returns the first lamp's report. `fields` are the command's, apart from its `op`.
+fn set(fields: Str) -> LampReport { reports("\{\"op\":\"set\",{fields}}")[0] }
+
+fn fade_at(xy: Xy, brightness: Hundredths, remaining_ms: Int) -> FadeReport {
+  FadeReport { reached: SettingReport { xy, brightness }, remaining_ms }
+}
+
+test "a new color leaves a wake-up fade rising" {
+  with_room(() => {
+    _ = set(`"color":{"kelvin":2700},"brightness":100,"fade_ms":1200000`)
+    _ = advance(60_000)
+    changed = set(`"color":{"kelvin":3000}`)
+    expect changed.requested == SettingReport { xy: (0.437, 0.4044), brightness: 100 }
+    expect changed.fade == fade_at((0.437, 0.4044), 5, 1_140_000)
+    expect 39.9 <= changed.actual.lumens <= 40.1
+    expect advance(540_000).fade == fade_at((0.437, 0.4044), 50, 600_000)
+    ended = advance(600_000)
+    expect ended.fade is none
+    expect set(`"color":{"kelvin":3000},"brightness":100`).drive == ended.drive
+  })
+}
+
+// Returns the reports from just before and just after the color's fade starts.
+fn start_color_fade_while_rising() -> (LampReport, LampReport) {
+  _ = set(`"color":{"xy":[0.5,0.4]},"brightness":100,"fade_ms":100000`)
+  (advance(10_000), set(`"color":{"xy":[0.4,0.38]},"fade_ms":2000`))
+}
+
+test "a quick color fade doesn't hurry a slow rise" {
+  with_room(() => {
+    (before, after) = start_color_fade_while_rising()
+    expect after.drive == before.drive and after.fade?.remaining_ms == 90_000
+    expect advance(1000).fade == fade_at((0.45, 0.39), 11, 89_000)
+    expect advance(1000).fade == fade_at((0.4, 0.38), 12, 88_000)
+  })
+}
+
+test "a scene takes over both parts of a fade" {
+  with_room(() => {
+    (_, before) = start_color_fade_while_rising()
+    recalled = reports(`{"op":"recall_scene","name":"evening","fade_ms":500}`)[0]
+    expect recalled.drive == before.drive and recalled.fade?.remaining_ms == 500
+    ended = advance(500)
+    expect ended.fade is none
+    expect set(`"color":{"kelvin":2700},"brightness":40`) == ended
+  })
+}
+
+test "a new color doesn't switch off a lamp that's fading out" {
+  with_room(() => {
+    _ = set(`"color":{"kelvin":2700},"brightness":80`)
+    _ = set(`"brightness":0,"fade_ms":600000`)
+    _ = advance(60_000)
+    expect set(`"color":{"kelvin":2200}`).fade == fade_at((0.5057, 0.4154), 72, 540_000)
+  })
+}
+
+// Returns the report from two seconds into a color fade of ten.
+fn partway_through_color_fade() -> LampReport {
+  _ = set(`"color":{"xy":[0.5,0.4]},"brightness":50`)
+  _ = set(`"color":{"xy":[0.3,0.3]},"fade_ms":10000`)
+  advance(2000)
+}
+
+test "a new brightness doesn't snap a color fade to its end" {
+  with_room(() => {
+    _ = partway_through_color_fade()
+    expect set(`"brightness":40`).fade == fade_at((0.46, 0.38), 40, 8000)
+  })
+}
+
+test "a slow brightness fade doesn't hold back a color fade" {
+  with_room(() => {
+    before = partway_through_color_fade()
+    after = set(`"brightness":10,"fade_ms":20000`)
+    expect after.drive == before.drive and after.fade?.remaining_ms == 20_000
+    expect advance(8000).fade == fade_at((0.3, 0.3), 34, 12_000)
+  })
+}
+
+test "a color fade goes on in the dark, until a command finds the lamp dark" {
+  with_room(() => {
+    _ = partway_through_color_fade()
+    off = set(`"brightness":0`)
+    expect off.actual.xy is none and off.fade == fade_at((0.46, 0.38), 0, 8000)
+    expect set(`"brightness":60,"fade_ms":1000`).fade == fade_at((0.3, 0.3), 0, 1000)
+  })
+}
+
+test "switching off ends a wake-up fade, whose color is already at its target" {
+  with_room(() => {
+    _ = set(`"color":{"kelvin":2700},"brightness":100,"fade_ms":1200000`)
+    _ = advance(60_000)
+    off = set(`"brightness":0`)
+    expect off.actual.xy is none and off.fade is none
   })
 }
 
