@@ -1,7 +1,7 @@
 // A lamp's way from one setting to another. A fade moves the setting and never the drive levels,
 // which are solved afresh at each moment. A direct command is a fade that takes no time.
 import ./color { Color }
-import ./setting { Setting }
+import ./setting { Change, Setting }
 
 // Up to a day.
 pub type FadeMs = Int where 0 <= it <= 86_400_000
@@ -53,6 +53,23 @@ pub fn Fade.advance(edit self, ms: Size) {
   claim self == Fade { ..old self, remaining_ms: @remaining_ms }
 
   @remaining_ms -= min(ms, @remaining_ms)
+}
+
+// The setting that the fade will have reached in `ms`, if it's left alone. Only claims call this.
+fn Fade.ahead(self, ms: Size) -> Setting {
+  var later = copy self
+  later.advance(ms)
+  later.current()
+}
+
+// Whether each part that `change` leaves out will be, at every moment from now on, where `before`
+// would have taken it. Only a dark lamp's color is let off, since nobody can see it move.
+pub spec fn Fade.keeps_course(self, before: Fade, change: Change) -> Bool {
+  keeps_color = change.color is none and before.current().brightness > 0
+  every ms: Size {
+    (change.brightness is not none or @ahead(ms).brightness == before.ahead(ms).brightness)
+      and (not keeps_color or @ahead(ms).color == before.ahead(ms).color)
+  }
 }
 
 fn Fade.between(self, start: Int, end: Int) -> Int {

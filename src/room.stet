@@ -46,6 +46,9 @@ pub fn Room.select(self, choice: List<Int>?) -> List<Int> {
 }
 
 pub fn Room.set(edit self, choice: List<Int>?, change: Change, fade_ms: FadeMs) {
+  // A command never changes the course of a part that it doesn't name.
+  claim every index, before in old @lamps { @lamps[index].fade.keeps_course(before.fade, change) }
+
   for number in @select(choice) {
     edit chosen = @lamps[number - 1]
     chosen.request(chosen.requested().changed_by(change), fade_ms)

@@ -1,4 +1,6 @@
 import ./dimmer
+import ./reply { LampReport, SettingReport }
+import ./request { ColorChoice, SetLight }
 
 test "frequent requests don't slow the room's clock" {
   start = Clock.monotonic()
@@ -40,5 +42,55 @@ test "what callers are told keeps the rules, whatever they ask for" (
         expect (x - aim.xy.0).abs() <= 0.001 and (y - aim.xy.1).abs() <= 0.001
       }
     }
+  }
+}
+
+// Short times and few brightnesses, so that fades often overlap, end and pass through darkness.
+type ShortMs = Int where 0 <= it <= 300
+type Quarters = Int where 0 <= it <= 4
+type Named = color | brightness | both
+
+data Step {
+  named: Named,
+  color: ColorChoice,
+  quarters: Quarters,
+  fade_ms: ShortMs,
+  wait_ms: ShortMs,
+}
+
+fn Step.command(self) -> Command {
+  :set(SetLight {
+    lamps: none,
+    color: if @named is :brightness { none } else { @color },
+    brightness: if @named is :color { none } else { F64(@quarters * 25) },
+    fade_ms: @fade_ms,
+  })
+}
+
+fn Room.report(self) -> LampReport {
+  (reply.lamps(self, [1]).lamps else panic("the lamp is reported"))[0]
+}
+
+fn Room.reached(self) -> SettingReport { @report().fade?.reached else @report().requested }
+
+test "a part that a set leaves out goes on as if there had been no set" (steps: [Step]) {
+  var played = Room.new(1, 1)
+  for step in steps {
+    was_lit = played.reached().brightness > 0
+    var left_alone = copy played
+    apply(edit played, step.command())
+
+    var commanded = copy played
+    for ms in [0, 1, step.wait_ms, 50, 300] {
+      commanded.advance(ms)
+      left_alone.advance(ms)
+      match step.named {
+        :color => expect commanded.reached().brightness == left_alone.reached().brightness
+        :brightness => if was_lit { expect commanded.reached().xy == left_alone.reached().xy }
+        :both => {}
+      }
+    }
+
+    played.advance(step.wait_ms)
   }
 }
