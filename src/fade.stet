@@ -1,42 +1,52 @@
 // A lamp's way from one setting to another. A fade moves the setting and never the drive levels,
 // which are solved afresh at each moment. A direct command is a fade that takes no time.
 import ./color { Color }
-import ./setting { Change, Setting }
+import ./setting { Brightness, Change, Setting }
 
 // Up to a day.
 pub type FadeMs = Int where 0 <= it <= 86_400_000
 
-pub type Fade {
-  origin: Setting,
-  pub readonly target: Setting,
-  duration_ms: FadeMs,
-  pub readonly remaining_ms: FadeMs,
-} where remaining_ms <= duration_ms
+// Each part has a course of its own, so that a command can change one and leave the other.
+pub type Fade { color: Course<Color>, brightness: Course<Brightness> }
+
+type Course<T: Plain + Equal> { origin: T, target: T, duration_ms: FadeMs, remaining_ms: FadeMs }
+  where remaining_ms <= duration_ms
 
 pub fn Fade.at_rest(setting: Setting) -> Fade {
-  Fade { origin: setting, target: setting, duration_ms: 0, remaining_ms: 0 }
+  Fade { color: Course.at_rest(setting.color), brightness: Course.at_rest(setting.brightness) }
 }
+
+pub fn Fade.target(self) -> Setting {
+  Setting { color: @color.target, brightness: @brightness.target }
+}
+
+// The time until both parts have ended.
+pub fn Fade.remaining_ms(self) -> FadeMs { max(@color.remaining_ms, @brightness.remaining_ms) }
 
 // The setting that the fade has reached.
 pub fn Fade.current(self) -> Setting {
-  claim if @remaining_ms == 0 { result == @target }
-  claim @is_on_course(result.brightness, @origin.brightness, @target.brightness)
-  claim @is_on_course(result.color.x, @origin.color.x, @target.color.x)
-  claim @is_on_course(result.color.y, @origin.color.y, @target.color.y)
+  claim if @color.remaining_ms == 0 { result.color == @color.target }
+  claim if @brightness.remaining_ms == 0 { result.brightness == @brightness.target }
+  claim @brightness.is_on_course(result.brightness, @brightness.origin, @brightness.target)
+  claim @color.is_on_course(result.color.x, @color.origin.x, @color.target.x)
+  claim @color.is_on_course(result.color.y, @color.origin.y, @color.target.y)
 
-  if @remaining_ms == 0 { return @target }
   Setting {
     color: Color {
-      x: @between(@origin.color.x, @target.color.x),
-      y: @between(@origin.color.y, @target.color.y),
+      x: @color.between(@color.origin.x, @color.target.x),
+      y: @color.between(@color.origin.y, @color.target.y),
     },
-    brightness: @between(@origin.brightness, @target.brightness),
+    brightness: @brightness.between(@brightness.origin, @brightness.target),
   }
 }
 
-// Heads for a new target from wherever the fade has got to.
-pub fn Fade.redirect(edit self, target: Setting, duration_ms: FadeMs) {
-  claim @target == target and @remaining_ms == duration_ms
+// Each part that `change` names heads for its new target from wherever it has got to.
+pub fn Fade.redirect(edit self, change: Change, duration_ms: FadeMs) {
+  claim @target() == (old self).target().changed_by(change)
+  claim @keeps_course(old self, change)
+  claim if change.color is not none { @color.remaining_ms == duration_ms }
+  claim if change.brightness is not none { @brightness.remaining_ms == duration_ms }
+  claim if (old self).current().brightness == 0 { @current().color == @color.target }
   claim if duration_ms > 0 {
     @current().brightness == (old self).current().brightness
       and (@current().brightness == 0 or @current() == (old self).current())
@@ -45,14 +55,18 @@ pub fn Fade.redirect(edit self, target: Setting, duration_ms: FadeMs) {
   reached = @current()
 
   // A dark lamp has no color to leave, and shouldn't come up through the one that it last had.
-  origin = if reached.brightness == 0 { Setting { ..target, brightness: 0 } } else { reached }
-  self = Fade { origin, target, duration_ms, remaining_ms: duration_ms }
+  color_now = if reached.brightness == 0 { change.color else @color.target } else { reached.color }
+  @color.redirect(color_now, change.color, duration_ms)
+  @brightness.redirect(reached.brightness, change.brightness, duration_ms)
 }
 
 pub fn Fade.advance(edit self, ms: Size) {
-  claim self == Fade { ..old self, remaining_ms: @remaining_ms }
+  claim @color == Course { ..old @color, remaining_ms: max(old @color.remaining_ms - ms, 0) }
+  claim @brightness
+    == Course { ..old @brightness, remaining_ms: max(old @brightness.remaining_ms - ms, 0) }
 
-  @remaining_ms -= min(ms, @remaining_ms)
+  @color.advance(ms)
+  @brightness.advance(ms)
 }
 
 // The setting that the fade will have reached in `ms`, if it's left alone. Only claims call this.
@@ -72,12 +86,28 @@ pub spec fn Fade.keeps_course(self, before: Fade, change: Change) -> Bool {
   }
 }
 
-fn Fade.between(self, start: Int, end: Int) -> Int {
+fn Course.at_rest(value: T) -> Course<T> {
+  Course { origin: value, target: value, duration_ms: 0, remaining_ms: 0 }
+}
+
+// With no new target, it goes on as it was, or ends if `reached` is its target already.
+fn Course.redirect(edit self, reached: T, wanted: T?, duration_ms: FadeMs) {
+  if wanted is some(target) {
+    self = Course { origin: reached, target, duration_ms, remaining_ms: duration_ms }
+  } else if reached == @target {
+    @remaining_ms = 0
+  }
+}
+
+fn Course.advance(edit self, ms: Size) { @remaining_ms -= min(ms, @remaining_ms) }
+
+fn Course.between(self, start: Int, end: Int) -> Int {
+  if @remaining_ms == 0 { return end }
   start + (end - start) * (@duration_ms - @remaining_ms) / @duration_ms
 }
 
 // Whether `value` is within one unit of where an even fade from `start` to `end` would be by now.
-spec fn Fade.is_on_course(self, value: Int, start: Int, end: Int) -> Bool {
+spec fn Course.is_on_course(self, value: Int, start: Int, end: Int) -> Bool {
   exact = start * @remaining_ms + end * (@duration_ms - @remaining_ms)
   (value * @duration_ms - exact).abs() <= @duration_ms
 }

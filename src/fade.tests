@@ -3,7 +3,7 @@ const bright_blue: Setting = Setting { color: Color { x: 1600, y: 500 }, brightn
 
 test "a fade moves evenly, and stops at its target" {
   var fade = Fade.at_rest(dim_red)
-  fade.redirect(bright_blue, 1000)
+  fade.redirect(bright_blue.as_change(), 1000)
   expect fade.current() == dim_red
   fade.advance(250)
   expect fade.current() == Setting { color: Color { x: 5200, y: 2600 }, brightness: 4000 }
@@ -13,7 +13,7 @@ test "a fade moves evenly, and stops at its target" {
 
 test "a fade out of darkness has its target's color all the way" {
   var fade = Fade.at_rest(Setting { ..dim_red, brightness: 0 })
-  fade.redirect(bright_blue, 1000)
+  fade.redirect(bright_blue.as_change(), 1000)
   fade.advance(100)
   expect fade.current() == Setting { ..bright_blue, brightness: 1000 }
 }
@@ -24,7 +24,7 @@ test "however often it's interrupted, a fade keeps to its pace" (
   var fade = Fade.at_rest(dim_red)
   for (target, duration_ms, wait_ms) in steps {
     before = fade.current()
-    fade.redirect(target, duration_ms)
+    fade.redirect(target.as_change(), duration_ms)
     fade.advance(1)
     after = fade.current()
     pace = 10_000 / max(duration_ms, 1)

@@ -8,7 +8,7 @@ import ./emitter { Emitter, Grade, Strengths }
 import ./fade { Fade, FadeMs }
 import ./gamut
 import ./heat { Ambient, Housing, Temperature }
-import ./setting { Setting, full_brightness }
+import ./setting { Change, Setting, full_brightness }
 import ./wear { Hours, Wear }
 
 // A color that's further than this from its aim, 0.001 on the xy diagram, is visibly another one.
@@ -35,22 +35,22 @@ pub fn Lamp.new(edit rng: random.Rng) -> Lamp {
   Lamp { grades: emitter.tabulate(_ => emitter.random_grade(edit rng)) }
 }
 
-pub fn Lamp.requested(self) -> Setting { @fade.target }
+pub fn Lamp.requested(self) -> Setting { @fade.target() }
 
-pub fn Lamp.request(edit self, wanted: Setting, fade_ms: FadeMs) {
-  claim @requested() == wanted
+pub fn Lamp.request(edit self, change: Change, fade_ms: FadeMs) {
+  claim @requested() == (old self).requested().changed_by(change)
 
   // Starting a fade never causes a jump, even in the middle of another.
   claim if (old self).light() returns before {
     if @light() returns after { fade_ms == 0 or after.drive == before.drive }
   }
 
-  @fade.redirect(wanted, fade_ms)
+  @fade.redirect(change, fade_ms)
 }
 
 pub fn Lamp.advance_fade(edit self, ms: Size) {
   claim @requested() == (old self).requested()
-  claim @fade.remaining_ms == max(old @fade.remaining_ms - ms, 0)
+  claim @fade.remaining_ms() == max((old @fade).remaining_ms() - ms, 0)
 
   @fade.advance(ms)
 }
@@ -107,10 +107,10 @@ fn Lamp.strengths(self) -> Strengths {
 // Whatever a lamp has been through, once its fade has ended it has the drive levels that a direct
 // command for the same setting gives it. This is here for its claim, and nothing calls it.
 pub fn ends_as_direct_command(faded: Lamp) -> Bool {
-  require faded.fade.remaining_ms == 0
+  require faded.fade.remaining_ms() == 0
   claim result
 
   var commanded = copy faded
-  commanded.request(faded.requested(), 0)
+  commanded.request(faded.requested().as_change(), 0)
   commanded.light().drive == faded.light().drive
 }

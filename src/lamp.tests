@@ -3,7 +3,7 @@ const pink: Color = Color { x: 4000, y: 2500 }
 fn lamp_at(wanted: Color, brightness: setting.Brightness) -> Lamp {
   var rng = random.new(1)
   var made = Lamp.new(edit rng)
-  made.request(Setting { color: wanted, brightness }, 0)
+  made.request(Change { color: wanted, brightness }, 0)
   made
 }
 
@@ -39,7 +39,7 @@ test "a lamp of any age keeps its color all the way into overheating" (
 ) {
   var hot = Lamp { grades }
   hot.set_age(hours)
-  hot.request(Setting { color: wanted, brightness: full_brightness }, 0)
+  hot.request(Change { color: wanted, brightness: full_brightness }, 0)
 
   // Pure blue draws so little that it takes over five of these ten minutes to overheat.
   for _ in 0..120 {

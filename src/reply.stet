@@ -87,8 +87,8 @@ fn lamp_report(number: Int, lamp: Lamp) -> LampReport {
 }
 
 fn fade_report(fade: Fade) -> FadeReport? {
-  if fade.remaining_ms == 0 { return none }
-  FadeReport { reached: setting_report(fade.current()), remaining_ms: fade.remaining_ms }
+  if fade.remaining_ms() == 0 { return none }
+  FadeReport { reached: setting_report(fade.current()), remaining_ms: fade.remaining_ms() }
 }
 
 fn light_report(light: Light) -> LightReport {

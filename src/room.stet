@@ -36,6 +36,10 @@ pub fn Room.lamp(self, number: Int) -> read Lamp { @lamps[number - 1] }
 
 // Returns the chosen lamps' numbers, in order and once each. No choice means every lamp.
 pub fn Room.select(self, choice: List<Int>?) -> List<Int> {
+  claim if succeeds {
+    every at, number in result { not result[..at].has(number) }
+  }
+
   numbers = lamp_numbers(@lamps.size)
   chosen = choice else return numbers
   for number in chosen {
@@ -49,9 +53,18 @@ pub fn Room.set(edit self, choice: List<Int>?, change: Change, fade_ms: FadeMs) 
   // A command never changes the course of a part that it doesn't name.
   claim every index, before in old @lamps { @lamps[index].fade.keeps_course(before.fade, change) }
 
-  for number in @select(choice) {
-    edit chosen = @lamps[number - 1]
-    chosen.request(chosen.requested().changed_by(change), fade_ms)
+  numbers = @select(choice)
+  for at, number in numbers {
+    invariant @lamps.size == (old @lamps).size
+    invariant every index, before in old @lamps {
+      if numbers[..at].has(index + 1) {
+        @lamps[index].fade.keeps_course(before.fade, change)
+      } else {
+        @lamps[index].fade == before.fade
+      }
+    }
+
+    @lamps[number - 1].request(change, fade_ms)
   }
 }
 
@@ -61,7 +74,9 @@ pub fn Room.save_scene(edit self, name: Str, choice: List<Int>?) {
 }
 
 pub fn Room.recall_scene(edit self, name: Str, fade_ms: FadeMs) {
-  for number, wanted in @scenes.get(name) { @lamps[number - 1].request(wanted, fade_ms) }
+  for number, wanted in @scenes.get(name) {
+    @lamps[number - 1].request(wanted.as_change(), fade_ms)
+  }
 }
 
 pub fn Room.set_age(edit self, choice: List<Int>?, hours: Hours) {

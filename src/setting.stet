@@ -11,9 +11,11 @@ pub data Setting { color: Color, brightness: Brightness }
 // A new lamp is off, and comes on in warm white.
 pub const initial: Setting = Setting { color: Color { x: 4599, y: 4106 }, brightness: 0 }
 
-// A part that's left out stays as it was last requested.
+// A part that's left out keeps its target, and its course to it.
 pub data Change { color: Color?, brightness: Brightness? }
 
-pub fn Setting.changed_by(self, change: Change) -> Setting {
+pub fn Setting.as_change(self) -> Change { Change { color: @color, brightness: @brightness } }
+
+pub spec fn Setting.changed_by(self, change: Change) -> Setting {
   Setting { color: change.color else @color, brightness: change.brightness else @brightness }
 }
