@@ -19,13 +19,18 @@ fn try_largest_room(socket: net.Socket) {
   _ = ask(socket, `{"op":"age","hours":1000000}`)
   _ = ask(socket, `{"op":"ambient","celsius":80}`)
   _ = ask(socket, `{"op":"set","color":{"kelvin":4000},"brightness":100}`)
-  _ = ask(socket, `{"op":"set","color":{"kelvin":6500},"fade_ms":86400000}`)
+  started = ask(socket, `{"op":"set","color":{"kelvin":6500},"fade_ms":86400000}`)
+  _ = ask(socket, `{"op":"set","brightness":90,"fade_ms":43200000}`)
 
   // This is the most work that a request can ask for, and about the longest reply.
   reply = ask(socket, `{"op":"advance","ms":600000}`)
   last = reply.at("lamps").item(99)
   if last.at("limited_by").text() != "heat" { panic("the last lamp didn't overheat") }
   if last.at("approximated").bool() { panic("the last lamp lost its color") }
+  elapsed_ms = reply.at("time_ms").int() - started.at("time_ms").int()
+  if last.at("fade").at("remaining_ms").int() != 86_400_000 - elapsed_ms {
+    panic("the last lamp's color fade lost its course")
+  }
 }
 
 // Each reply lists every name, and these take six bytes of JSON for most of their 64. With the four
