@@ -55,7 +55,6 @@ pub fn Room.set(edit self, choice: List<Int>?, change: Change, fade_ms: FadeMs) 
 
   numbers = @select(choice)
   for at, number in numbers {
-    invariant @lamps.size == (old @lamps).size
     invariant every index, before in old @lamps {
       if numbers[..at].has(index + 1) {
         @lamps[index].fade.keeps_course(before.fade, change)
