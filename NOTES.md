@@ -1,23 +1,19 @@
 # Notes
 
-## Open questions
-- **"The same drive levels as a direct command": given when?** Holding a color means changing the drive levels as the emitters warm and age. So a fade ends on the levels that a direct command gives that lamp at that moment. A lamp that was set directly a minute earlier has another temperature, and so slightly different levels for the same light.
-- **Does a direct command count as interrupting a fade?** We take it that it doesn't: it acts at once, as it does at any other time. A new fade, or a scene with a fade, starts from the light as it is.
-- **Is there a real protocol, or a data sheet, to match?** SPEC.md gives neither. The protocol in README.md is our own, and the emitters' and the housing's numbers are plausible ones, not measured ones.
-
 ## Rules that must always hold
 1. An overheating lamp gives up brightness before it changes color.
 2. A lamp holds its color as it warms up and ages, whatever its emitters' strengths.
 3. A lamp never heats itself past 90 °C.
 4. An unreachable color is reported as approximated.
-5. A fade ends on exactly the same drive levels as a direct command.
-6. Interrupting a fade never causes a jump.
-7. A request that's refused changes nothing, and one that's sent again with its id isn't carried out twice.
+5. A fade ends on exactly the same drive levels as a direct command gives that lamp at that moment.
+6. Interrupting a fade never causes a jump: starting a fade never changes the drive levels at that instant. A command without a fade acts at once on what it names.
+7. Unless the lamp is dark, a command never changes the course of a part that it doesn't name.
+8. A request that's refused changes nothing, and one that's sent again with its id isn't carried out twice.
 
 ## Other rules
-- A `set` that leaves out the color or the brightness keeps the last requested one. In a fade, that part goes on to its old target over the new command's time.
-- A fade is a straight line in xy and in brightness, between settings as they were requested. So the light lingers while the fade is beyond what the lamp can give.
-- A fade out of darkness has its target's color from the start.
+- A left-out part that's already at its target has no fade left. A named part takes the whole `fade_ms`, even if it has nowhere to go, so the report has `fade` for that long.
+- The color fades in a straight line in xy, and the brightness in another, between values as they were requested. So the light lingers while the fade is beyond what the lamp can give.
+- A `set` or a recall that finds a lamp dark, which is at a brightness of 0.00, puts its color at the target at once. Until then, a color fade goes on in the dark.
 - An xy coordinate is rounded to four places, and a brightness or a temperature to two.
 - An sRGB color gives only the hue and the saturation, and black is refused.
 - An unknown field is refused. There's no reply to a datagram that's too long, isn't a JSON object with an `op`, or has a name twice.
