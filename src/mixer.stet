@@ -5,7 +5,7 @@
 // shape: draw a line through two emitters, drive those on the color's side of it in full, leave
 // those on the other side off, and use the two to balance the mix. No three emitters are in line,
 // so there's just one optimum, and it moves smoothly as the color and the strengths change.
-part proofs/mixer
+part proofs/mixer, proofs/search
 
 import ./balance { Axis }
 import ./color { Color, turn }
@@ -15,8 +15,13 @@ import ./gamut
 
 pub fn brightest(wanted: Color, strengths: Strengths) -> Drive {
   require gamut.is_reachable(wanted)
+  claim never panics
   claim balance.makes(result, wanted, strengths, 1)
 
+  // Darkness would pass the claim above.
+  claim result.levels.has(full_level)
+
+  proof some_pair_is_solvable(wanted, strengths)
   for first in Emitter.all {
     for second in Emitter.all {
       if balanced_by(first, second, wanted, strengths) is some(found) { return found }
@@ -29,14 +34,23 @@ pub fn brightest(wanted: Color, strengths: Strengths) -> Drive {
 // Drives the emitters to the left of the line from `first` to `second` in full, and solves for
 // those two by Cramer's rule. Returns none if the color isn't on that side, or they can't do it.
 fn balanced_by(first: Emitter, second: Emitter, wanted: Color, strengths: Strengths) -> Drive? {
+  spec problem = Problem { first, second, wanted, strengths }
+  claim never panics
+  claim (result is not none) == problem.is_solvable()
   claim if result is some(found) { balance.makes(found, wanted, strengths, 1) }
+  claim if result is some(found) and gamut.is_reachable(wanted) { found.levels.has(full_level) }
 
   determinant = turn(first.color, second.color, wanted)
   if determinant <= 0 { return none }
 
-  spec problem = Problem { first, second, wanted, strengths }
   var mix = drive.dark, first_needed = 0, second_needed = 0
-  for other in Emitter.all {
+  for done, other in Emitter.all {
+    invariant first_needed == Emitter.all[..done].sum(each => problem.first_share(each))
+    invariant second_needed == Emitter.all[..done].sum(each => problem.second_share(each))
+    invariant Emitter.all.all(
+      each => mix.level(each)
+        == if Int(each) < done and problem.side(each) > 0 { full_level } else { 0 }
+    )
     invariant mix.level(first) == 0 and mix.level(second) == 0
     invariant every axis: Axis { problem.cancels(mix, first_needed, second_needed, axis) }
 
