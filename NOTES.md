@@ -20,4 +20,4 @@
 - The 30 seconds for a repeat are real ones, even on a manual clock, and only the latest 4,096 commands are remembered. A repeat's reply shows the room as it is now. A refused command is tried afresh.
 - A room holds 150 scenes, whose names have 1 to 64 bytes and are compared exactly. The four that it starts with can be replaced or deleted.
 - Recalling a scene leaves alone the lamps that it wasn't saved from, and reports on every lamp, as `ambient` and `advance` do.
-- An emitter ages only while it's lit, and faster above 60 °C. Heat and age change its strength and never its color, and a lamp knows its own strengths exactly.
+- An emitter ages only while it's lit, and faster above 60 °C, up to 30,000,000 hours. Heat and age change its strength and never its color, and a lamp knows its own strengths exactly.

@@ -23,11 +23,15 @@ pub data Solution { drive: Drive, limit: Limit? }
 
 // The light that full brightness stands for.
 pub fn rated_millilumens(wanted: Color) -> Int {
+  claim never panics
+  claim 29_000 <= result <= 800_000
+
   most = mixer.brightest(gamut.nearest(wanted), emitter.typical).millilumens(emitter.typical)
   min(most * rated_percent / 100, max_rated_millilumens)
 }
 
 pub fn solve(aim: Setting, strengths: Strengths, temperature: Temperature) -> Solution {
+  claim never panics
   claim result.drive.milliwatts() <= heat.safe_milliwatts(temperature)
   claim if aim.brightness == 0 { result.drive == drive.dark }
 

@@ -2,6 +2,7 @@
 import random
 import ./color { Color }
 import ./heat { Temperature }
+import ./wear { Age }
 
 // `lumens` and `milliwatts` are at full drive, for a typical emitter that's new and at 25 °C.
 // `droop` is the thousandths of that light which it loses for each degree, and `decay` is the
@@ -20,8 +21,9 @@ pub fn tabulate<T: Plain>(value: fn(Emitter) -> T) -> [T; 5] {
 }
 
 // How much light an emitter gives at full drive, as X + Y + Z in hundredths of a lumen. Unlike
-// lumens alone, that's the weight with which it pulls a mix toward its own color.
-pub type Strength = Int where 1 <= it <= 300_000
+// lumens alone, that's the weight with which it pulls a mix toward its own color. Heat and age
+// can't take it below a third of what's typical, so a mix always has some light to divide by.
+pub type Strength = Int where 10_000 <= it <= 300_000
 
 pub const strength_per_lumen = 100
 
@@ -36,7 +38,9 @@ pub fn random_grade(edit rng: random.Rng) -> Grade { 950 + rng.below(101) }
 // By this age, an emitter has lost half of what it ever will.
 const half_decay_hours = 50_000
 
-pub fn Emitter.strength(self, grade: Grade, temperature: Temperature, hours: Size) -> Strength {
+pub fn Emitter.strength(self, grade: Grade, temperature: Temperature, hours: Age) -> Strength {
+  claim never panics
+
   as_built = @typical_strength() * grade / 1000
   aged = as_built - as_built * @decay * hours / (100 * (hours + half_decay_hours))
   aged * (100_000 - @droop * (temperature - heat.room_temperature)) / 100_000

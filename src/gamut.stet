@@ -16,6 +16,7 @@ claim every each: Emitter { is_reachable(each.color) }
 
 // Returns the reachable color that's nearest on the xy diagram, give or take rounding.
 pub fn nearest(wanted: Color) -> Color {
+  claim never panics
   claim is_reachable(result)
   claim (result == wanted) == is_reachable(wanted)
 

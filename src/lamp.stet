@@ -9,7 +9,7 @@ import ./fade { Fade, FadeMs }
 import ./gamut
 import ./heat { Ambient, Housing, Temperature }
 import ./setting { Change, Setting, full_brightness }
-import ./wear { Hours, Wear }
+import ./wear { Age, Hours, Wear }
 
 // A color that's further than this from its aim, 0.001 on the xy diagram, is visibly another one.
 const color_tolerance = 10
@@ -38,12 +38,11 @@ pub fn Lamp.new(edit rng: random.Rng) -> Lamp {
 pub fn Lamp.requested(self) -> Setting { @fade.target() }
 
 pub fn Lamp.request(edit self, change: Change, fade_ms: FadeMs) {
+  claim never panics
   claim @requested() == (old self).requested().changed_by(change)
 
   // Starting a fade never causes a jump, even in the middle of another.
-  claim if (old self).light() returns before {
-    if @light() returns after { fade_ms == 0 or after.drive == before.drive }
-  }
+  claim fade_ms == 0 or @light().drive == (old self).light().drive
 
   @fade.redirect(change, fade_ms)
 }
@@ -57,12 +56,13 @@ pub fn Lamp.advance_fade(edit self, ms: Size) {
 
 pub fn Lamp.temperature(self) -> Temperature { @housing.temperature() }
 
-pub fn Lamp.age_hours(self, of: Emitter) -> Size { @wear[Int(of)].hours() }
+pub fn Lamp.age_hours(self, of: Emitter) -> Age { @wear[Int(of)].hours() }
 
 pub fn Lamp.set_age(edit self, hours: Hours) { @wear = [Wear.after(hours); 5] }
 
 // Runs the hardware for `heat.tick_ms`.
 pub fn Lamp.tick(edit self, ambient: Ambient) {
+  claim never panics
   claim @fade == old @fade
 
   driven = @solve().drive
@@ -74,6 +74,7 @@ pub fn Lamp.tick(edit self, ambient: Ambient) {
 }
 
 pub fn Lamp.light(self) -> Light {
+  claim never panics
   claim if not gamut.is_reachable(@requested().color) { result.is_approximated }
   claim result.drive == @solve().drive
   claim balance.makes(result.drive, gamut.nearest(@fade.current().color), @strengths(), 2)

@@ -10,6 +10,9 @@ import ./wear { Hours }
 // A report on this many lamps still fits in one datagram.
 pub const max_lamps = 100
 
+// Over two million years.
+const max_time_ms = 1 << 56
+
 pub type LampCount = Int where 1 <= it <= max_lamps
 
 pub data UnknownLamp { number: Int }
@@ -84,6 +87,12 @@ pub fn Room.set_age(edit self, choice: List<Int>?, hours: Hours) {
 
 // Ticks fall at fixed times, so how often callers look at the room makes no difference to it.
 pub fn Room.advance(edit self, ms: Size) {
+  require @time_ms + ms <= max_time_ms
+
+  // No lamp, in any state, can stop the room's clock.
+  claim never panics
+  claim terminates
+
   end = @time_ms + ms
   while @time_ms < end {
     step = min(end - @time_ms, tick_ms - @time_ms % tick_ms)

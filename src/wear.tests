@@ -5,3 +5,9 @@ test "wear follows the drive level, and heat speeds it up" {
   for _ in 0..3 * 36_000 { wear.tick(level, temperature) }
   expect wear.hours() == 100 + hours
 }
+
+test "an emitter that has burned for millennia stops aging, and doesn't overflow" {
+  var wear = Wear { units: max_units - 1 }
+  for _ in 0..36_000 { wear.tick(full_level, 9000) }
+  expect wear.hours() == 30_000_000
+}
