@@ -16,6 +16,39 @@ pub spec fn makes(mix: Drive, wanted: Color, strengths: Strengths, levels: Int) 
   }
 }
 
+// Whether no blend of the wanted color outshines the mix, by more than a level of each emitter.
+pub spec fn is_brightest(mix: Drive, wanted: Color, strengths: Strengths) -> Bool {
+  opaque
+
+  every rival: Blend {
+    if rival.is_within(strengths) and rival.makes(wanted) {
+      rival.weight() <= weight(mix, strengths) + Emitter.all.sum(each => strengths[Int(each)])
+    }
+  }
+}
+
+// The light from each emitter, as a level times a strength. It needn't come to whole levels.
+pub data Blend { weights: [Size; 5] }
+
+pub spec fn Blend.weight(self) -> Int { Emitter.all.sum(each => @weights[Int(each)]) }
+
+pub spec fn Blend.is_within(self, strengths: Strengths) -> Bool {
+  Emitter.all.all(each => @weights[Int(each)] <= full_level * strengths[Int(each)])
+}
+
+pub spec fn Blend.makes(self, wanted: Color) -> Bool {
+  @pull(wanted, :x) == 0 and @pull(wanted, :y) == 0
+}
+
+pub spec fn Blend.pull(self, wanted: Color, axis: Axis) -> Int {
+  Emitter.all.sum(each => @weights[Int(each)] * offset(each.color, wanted, axis))
+}
+
+// X + Y + Z. For any one color, the lumens are in proportion to it.
+pub spec fn weight(mix: Drive, strengths: Strengths) -> Int {
+  Emitter.all.sum(each => mix.level(each) * strengths[Int(each)])
+}
+
 pub spec fn pull(mix: Drive, wanted: Color, strengths: Strengths, axis: Axis) -> Int {
   Emitter.all.sum(each => mix.level(each) * pull_per_level(each, wanted, strengths, axis))
 }

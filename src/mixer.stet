@@ -5,7 +5,7 @@
 // shape: draw a line through two emitters, drive those on the color's side of it in full, leave
 // those on the other side off, and use the two to balance the mix. No three emitters are in line,
 // so there's just one optimum, and it moves smoothly as the color and the strengths change.
-part proofs/mixer, proofs/search
+part proofs/mixer, proofs/search, proofs/optimum
 
 import ./balance { Axis }
 import ./color { Color, turn }
@@ -20,6 +20,7 @@ pub fn brightest(wanted: Color, strengths: Strengths) -> Drive {
 
   // Darkness would pass the claim above.
   claim result.levels.has(full_level)
+  claim balance.is_brightest(result, wanted, strengths)
 
   proof some_pair_is_solvable(wanted, strengths)
   for first in Emitter.all {
@@ -38,6 +39,7 @@ fn balanced_by(first: Emitter, second: Emitter, wanted: Color, strengths: Streng
   claim never panics
   claim (result is not none) == problem.is_solvable()
   claim if result is some(found) { balance.makes(found, wanted, strengths, 1) }
+  claim if result is some(found) { balance.is_brightest(found, wanted, strengths) }
   claim if result is some(found) and gamut.is_reachable(wanted) { found.levels.has(full_level) }
 
   determinant = turn(first.color, second.color, wanted)
@@ -48,8 +50,7 @@ fn balanced_by(first: Emitter, second: Emitter, wanted: Color, strengths: Streng
     invariant first_needed == Emitter.all[..done].sum(each => problem.first_share(each))
     invariant second_needed == Emitter.all[..done].sum(each => problem.second_share(each))
     invariant Emitter.all.all(
-      each => mix.level(each)
-        == if Int(each) < done and problem.side(each) > 0 { full_level } else { 0 }
+      each => mix.level(each) == if Int(each) < done { problem.fixed_level(each) } else { 0 }
     )
     invariant mix.level(first) == 0 and mix.level(second) == 0
     invariant every axis: Axis { problem.cancels(mix, first_needed, second_needed, axis) }
@@ -69,6 +70,7 @@ fn balanced_by(first: Emitter, second: Emitter, wanted: Color, strengths: Streng
   mix.levels[Int(second)] = try level_for(second_needed, strengths[Int(second)] * determinant)
   proof ends_balanced(problem, others, with_first, mix, first_needed, second_needed, :x)
   proof ends_balanced(problem, others, with_first, mix, first_needed, second_needed, :y)
+  proof ends_brightest(problem, others, with_first, mix)
   mix
 }
 
