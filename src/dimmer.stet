@@ -1,9 +1,11 @@
 // Turns a setting into drive levels. The color is settled first, and every limit is then met by
 // dimming that one mix, so a limit costs brightness and not color.
+part proofs/dimmer
+
 import ./balance
 import ./color { Color }
 import ./drive { Drive, Fraction, whole }
-import ./emitter { Strengths }
+import ./emitter { Emitter, Strengths }
 import ./gamut
 import ./heat { Temperature }
 import ./mixer
@@ -30,6 +32,10 @@ pub fn rated_millilumens(wanted: Color) -> Int {
   min(most * rated_percent / 100, max_rated_millilumens)
 }
 
+pub spec fn asked_millilumens(aim: Setting) -> Int {
+  rated_millilumens(aim.color) * aim.brightness / 10_000
+}
+
 pub fn solve(aim: Setting, strengths: Strengths, temperature: Temperature) -> Solution {
   claim never panics
   claim result.drive.milliwatts() <= heat.safe_milliwatts(temperature)
@@ -37,6 +43,22 @@ pub fn solve(aim: Setting, strengths: Strengths, temperature: Temperature) -> So
 
   // However hot or weak the lamp is, only rounding keeps it from the color.
   claim balance.makes(result.drive, gamut.nearest(aim.color), strengths, 2)
+
+  // It's never brighter than asked, and is within a tenth of a lumen unless it reports a limit.
+  claim result.drive.millilumens(strengths) <= asked_millilumens(aim) + 1
+  claim if result.limit is none {
+    result.drive.millilumens(strengths) >= asked_millilumens(aim) - 100
+  }
+
+  // It dims only as far as it must.
+  claim if result.limit == :heat {
+    temperature > 7000 and result.drive.milliwatts() >= heat.safe_milliwatts(temperature) - 1
+  }
+
+  claim if result.limit == :emitters {
+    result.drive.levels.has(drive.full_level)
+      and balance.is_brightest(result.drive, gamut.nearest(aim.color), strengths)
+  }
 
   mix = mixer.brightest(gamut.nearest(aim.color), strengths)
   prove every fraction: Fraction {
@@ -48,6 +70,11 @@ pub fn solve(aim: Setting, strengths: Strengths, temperature: Temperature) -> So
   asked = rated_millilumens(aim.color) * aim.brightness * (whole / full_brightness)
     / mix.millilumens(strengths)
   safe = heat.safe_milliwatts(temperature) * drive.full_level * whole / mix.load()
+  proof gives_what_was_asked(mix, strengths, aim, asked, min(safe, min(asked, whole)))
+  proof if safe < whole {
+    uses_safe_power(mix, heat.safe_milliwatts(temperature), safe)
+  }
+
   if safe < min(asked, whole) { return Solution { drive: mix.dimmed(safe), limit: :heat } }
   if asked > whole { return Solution { drive: mix, limit: :emitters } }
   Solution { drive: mix.dimmed(asked), limit: none }

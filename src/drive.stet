@@ -22,6 +22,7 @@ pub fn Drive.level(self, of: Emitter) -> Level { @levels[Int(of)] }
 // Dims every emitter by the same fraction, which keeps the color.
 pub fn Drive.dimmed(self, fraction: Fraction) -> Drive {
   claim result.load() * whole <= @load() * fraction
+  claim (result.load() + Emitter.all.sum(each => each.milliwatts)) * whole >= @load() * fraction
 
   Drive { levels: emitter.tabulate(each => Level(@level(each) * fraction / whole)) }
 }
