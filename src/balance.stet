@@ -16,6 +16,17 @@ pub spec fn makes(mix: Drive, wanted: Color, strengths: Strengths, levels: Int) 
   }
 }
 
+// Whether `seen` is the mix's center of gravity, to the nearest unit.
+pub spec fn is_centered_on(mix: Drive, seen: Color, strengths: Strengths) -> Bool {
+  2 * pull(mix, seen, strengths, :x).abs() <= weight(mix, strengths)
+    and 2 * pull(mix, seen, strengths, :y).abs() <= weight(mix, strengths)
+}
+
+// Whether the mix is lit, and a meter would read it as within 0.001 of the wanted color.
+pub spec fn looks_like(mix: Drive, wanted: Color, strengths: Strengths) -> Bool {
+  mix.color(strengths) is some(seen) and color.distance_squared(seen, wanted) <= 10 * 10
+}
+
 // Whether no blend of the wanted color outshines the mix, by more than a level of each emitter.
 pub spec fn is_brightest(mix: Drive, wanted: Color, strengths: Strengths) -> Bool {
   opaque

@@ -1,6 +1,6 @@
 // Turns a setting into drive levels. The color is settled first, and every limit is then met by
 // dimming that one mix, so a limit costs brightness and not color.
-part proofs/dimmer
+part proofs/dimmer, proofs/rounding
 
 import ./balance
 import ./color { Color }
@@ -18,6 +18,9 @@ const rated_percent = 65
 // No color is rated for more, so neutral and cool whites are all equally bright.
 const max_rated_millilumens = 800_000
 
+// From here up, rounding is proved not to shift a color. Tests show that far less is enough.
+pub const sure_brightness = 3000
+
 // Why a lamp gives less light than it was asked for.
 pub type Limit = emitters | heat
 
@@ -27,6 +30,7 @@ pub data Solution { drive: Drive, limit: Limit? }
 pub fn rated_millilumens(wanted: Color) -> Int {
   claim never panics
   claim 29_000 <= result <= 800_000
+  claim result >= 37 * gamut.nearest(wanted).y by { typical_is_bright(gamut.nearest(wanted)) }
 
   most = mixer.brightest(gamut.nearest(wanted), emitter.typical).millilumens(emitter.typical)
   min(most * rated_percent / 100, max_rated_millilumens)
@@ -58,6 +62,15 @@ pub fn solve(aim: Setting, strengths: Strengths, temperature: Temperature) -> So
   claim if result.limit == :emitters {
     result.drive.levels.has(drive.full_level)
       and balance.is_brightest(result.drive, gamut.nearest(aim.color), strengths)
+  }
+
+  // No limit leaves so little light that rounding shifts the color.
+  claim if emitter.are_possible(strengths) and heat.safe_milliwatts(temperature) >= 1250 {
+    if result.limit is not none or aim.brightness >= sure_brightness {
+      balance.looks_like(result.drive, gamut.nearest(aim.color), strengths)
+    }
+  } by {
+    holds_color(result, aim, strengths)
   }
 
   mix = mixer.brightest(gamut.nearest(aim.color), strengths)

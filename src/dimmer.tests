@@ -26,3 +26,21 @@ test "a hot lamp uses all the power that's safe, and no more" {
   expect 2998 <= solution.drive.milliwatts() <= 3000
   expect solution.drive.color(emitter.typical) == neutral_white
 }
+
+test "from 5% up, rounding doesn't shift a color, however unevenly the emitters have worn" {
+  brightness = each(500, 501, 777)
+  strengths: Strengths = [
+    each(26_900, 83_700),
+    each(26_200, 71_700),
+    each(45_000, 126_200),
+    each(78_500, 173_400),
+    each(91_200, 238_300),
+  ]
+  for x in 1000..=7200 by 200 {
+    for y in 200..=7200 by 200 {
+      wanted = gamut.nearest(Color { x, y })
+      made = solve(Setting { color: wanted, brightness }, strengths, 2500).drive.color(strengths)
+      expect made is some(seen) and color.distance_squared(seen, wanted) <= 10 * 10
+    }
+  }
+}

@@ -1,4 +1,5 @@
 // Drive levels, and the light and the heat that come of them.
+import ./balance
 import ./color { Color }
 import ./emitter { Emitter, Strengths }
 
@@ -39,6 +40,9 @@ pub fn Drive.millilumens(self, strengths: Strengths) -> Int {
 
 // The color that a meter would read, which is none in the dark.
 pub fn Drive.color(self, strengths: Strengths) -> Color? {
+  claim (result is none) == (self == dark)
+  claim if result is some(seen) { balance.is_centered_on(self, seen, strengths) }
+
   total = Emitter.all.sum(each => @weight(each, strengths))
   if total == 0 { return none }
   x = Emitter.all.sum(each => @weight(each, strengths) * each.color.x)

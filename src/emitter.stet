@@ -40,10 +40,26 @@ const half_decay_hours = 50_000
 
 pub fn Emitter.strength(self, grade: Grade, temperature: Temperature, hours: Age) -> Strength {
   claim never panics
+  claim @can_have(result)
 
   as_built = @typical_strength() * grade / 1000
   aged = as_built - as_built * @decay * hours / (100 * (hours + half_decay_hours))
   aged * (100_000 - @droop * (temperature - heat.room_temperature)) / 100_000
+}
+
+// From a poor one that's worn out and at 90 °C, to a good one that's new and at -40 °C.
+pub spec fn Emitter.can_have(self, strength: Int) -> Bool {
+  match self {
+    :red => 26_900 <= strength <= 83_700
+    :green => 26_200 <= strength <= 71_700
+    :blue => 45_000 <= strength <= 126_200
+    :warm_white => 78_500 <= strength <= 173_400
+    :cool_white => 91_200 <= strength <= 238_300
+  }
+}
+
+pub spec fn are_possible(strengths: Strengths) -> Bool {
+  Emitter.all.all(each => each.can_have(strengths[Int(each)]))
 }
 
 fn Emitter.typical_strength(self) -> Strength {

@@ -27,10 +27,14 @@ pub fn safe_milliwatts(temperature: Temperature) -> Size { (hottest - temperatur
 pub type Housing { microdegrees: Int = room_temperature * microdegrees_per_hundredth }
   // A lamp never heats itself past 90 °C.
   claim -40_000_000 <= @microdegrees <= 90_000_000
+  // Even in the hottest air it settles at 88.75 °C, which leaves it 1.25 W to hold its color with.
+  claim @microdegrees <= 88_750_000
 
 pub fn Housing.new() -> Housing { Housing {} }
 
 pub fn Housing.temperature(self) -> Temperature {
+  claim safe_milliwatts(result) >= 1250
+
   (@microdegrees + microdegrees_per_hundredth / 2).floor_div(microdegrees_per_hundredth)
 }
 

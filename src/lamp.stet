@@ -79,6 +79,12 @@ pub fn Lamp.light(self) -> Light {
   claim result.drive == @solve().drive
   claim balance.makes(result.drive, gamut.nearest(@fade.current().color), @strengths(), 2)
 
+  // An overheating or worn lamp gives up brightness, and never color.
+  claim if result.limit is not none or @fade.current().brightness >= dimmer.sure_brightness {
+    result.color is some(seen)
+      and color.distance_squared(seen, gamut.nearest(@fade.current().color)) <= 10 * 10
+  }
+
   aim = @fade.current()
   solution = @solve()
   made = solution.drive.color(@strengths())
