@@ -80,6 +80,20 @@ pub spec fn offset(point: Color, wanted: Color, axis: Axis) -> Int {
   }
 }
 
+// A blend has the moment of its whole weight put at its color.
+pub proof fn blend_moment(blend: Blend, a: Color, b: Color, wanted: Color) {
+  spec moment = Emitter.all.sum(each => blend.weights[Int(each)] * turn(a, b, each.color))
+
+  require blend.makes(wanted)
+
+  claim moment == blend.weight() * turn(a, b, wanted)
+
+  prove moment
+    == blend.weight() * turn(a, b, wanted)
+      + (b.x - a.x) * blend.pull(wanted, :y)
+      - (b.y - a.y) * blend.pull(wanted, :x)
+}
+
 pub proof fn dimming_keeps_color(
   mix: Drive,
   fraction: Fraction,

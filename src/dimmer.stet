@@ -19,7 +19,7 @@ const rated_percent = 65
 const max_rated_millilumens = 800_000
 
 // From here up, rounding is proved not to shift a color. Tests show that far less is enough.
-pub const sure_brightness = 3000
+const sure_brightness = 3000
 
 // Why a lamp gives less light than it was asked for.
 pub type Limit = emitters | heat

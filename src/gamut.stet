@@ -1,5 +1,6 @@
 // Which colors the emitters can mix. Heat and age change an emitter's strength and not its color,
 // so this is the same for every lamp.
+import ./balance { Blend }
 import ./color { Color, distance_squared, turn }
 import ./emitter { Emitter }
 
@@ -13,6 +14,16 @@ pub fn is_reachable(wanted: Color) -> Bool {
 }
 
 claim every each: Emitter { is_reachable(each.color) }
+
+// No color that the emitters can blend is called unreachable.
+pub proof fn blends_are_reachable(blend: Blend, made: Color) {
+  require blend.weight() > 0, blend.makes(made)
+  claim is_reachable(made)
+
+  balance.blend_moment(blend, red, green, made)
+  balance.blend_moment(blend, green, blue, made)
+  balance.blend_moment(blend, blue, red, made)
+}
 
 // Returns the reachable color that's nearest on the xy diagram, give or take rounding.
 pub fn nearest(wanted: Color) -> Color {

@@ -74,15 +74,42 @@ pub fn Lamp.tick(edit self, ambient: Ambient) {
 }
 
 pub fn Lamp.light(self) -> Light {
+  spec reached = @fade.current()
   claim never panics
   claim if not gamut.is_reachable(@requested().color) { result.is_approximated }
   claim result.drive == @solve().drive
-  claim balance.makes(result.drive, gamut.nearest(@fade.current().color), @strengths(), 2)
+  claim balance.makes(result.drive, gamut.nearest(reached.color), @strengths(), 2)
 
   // An overheating or worn lamp gives up brightness, and never color.
-  claim if result.limit is not none or @fade.current().brightness >= dimmer.sure_brightness {
+  claim if result.limit is not none or reached.brightness >= 3000 {
     result.color is some(seen)
-      and color.distance_squared(seen, gamut.nearest(@fade.current().color)) <= 10 * 10
+      and color.distance_squared(seen, gamut.nearest(reached.color)) <= 10 * 10
+  }
+
+  // A reachable color is approximated only if it's too dim to mix, and really is off.
+  claim if gamut.is_reachable(@requested().color) {
+    result.is_approximated
+      == (result.color is some(seen) and color.distance_squared(seen, reached.color) > 10 * 10)
+  }
+
+  claim if gamut.is_reachable(@requested().color) and gamut.is_reachable(reached.color) {
+    if result.is_approximated { result.limit is none and 0 < reached.brightness < 3000 }
+  }
+
+  // The light is measured from the drive levels, and not copied from the request.
+  claim result.color == result.drive.color(@strengths())
+  claim result.millilumens == result.drive.millilumens(@strengths())
+
+  // It's as bright as asked, unless it reports a limit that it has really met.
+  claim result.millilumens <= dimmer.asked_millilumens(reached) + 1
+  claim result.brightness <= reached.brightness
+  claim match result.limit {
+    none => result.millilumens >= dimmer.asked_millilumens(reached) - 100
+      and result.brightness >= reached.brightness - 35
+    some(:heat) =>
+      @temperature() > 7000 and result.drive.milliwatts() >= (9000 - @temperature()) * 10 - 1
+    some(:emitters) => result.drive.levels.has(drive.full_level)
+      and balance.is_brightest(result.drive, gamut.nearest(reached.color), @strengths())
   }
 
   aim = @fade.current()

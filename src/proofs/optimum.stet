@@ -102,26 +102,12 @@ proof fn stays_under_ceiling(problem: Problem, rival: balance.Blend) {
   require rival.is_within(problem.strengths), rival.makes(problem.wanted)
   claim rival.weight() * problem.determinant() <= full_level * problem.moment()
 
-  blend_moment(rival, problem.first.color, problem.second.color, problem.wanted)
+  balance.blend_moment(rival, problem.first.color, problem.second.color, problem.wanted)
   most_moment(problem, rival, :red)
   most_moment(problem, rival, :green)
   most_moment(problem, rival, :blue)
   most_moment(problem, rival, :warm_white)
   most_moment(problem, rival, :cool_white)
-}
-
-// A blend has the moment of its whole weight put at its color.
-proof fn blend_moment(blend: balance.Blend, a: Color, b: Color, wanted: Color) {
-  spec moment = Emitter.all.sum(each => blend.weights[Int(each)] * turn(a, b, each.color))
-
-  require blend.makes(wanted)
-
-  claim moment == blend.weight() * turn(a, b, wanted)
-
-  prove moment
-    == blend.weight() * turn(a, b, wanted)
-      + (b.x - a.x) * blend.pull(wanted, :y)
-      - (b.y - a.y) * blend.pull(wanted, :x)
 }
 
 proof fn most_moment(problem: Problem, rival: balance.Blend, of: Emitter) {
