@@ -69,11 +69,19 @@ pub fn Fade.advance(edit self, ms: Size) {
   @brightness.advance(ms)
 }
 
-// The setting that the fade will have reached in `ms`, if it's left alone. Only claims call this.
-fn Fade.ahead(self, ms: Size) -> Setting {
+// The fade as it will be in `ms`, if it's left alone. Only claims call this.
+pub fn Fade.after(self, ms: Size) -> Fade {
   var later = copy self
   later.advance(ms)
-  later.current()
+  later
+}
+
+spec fn Fade.ahead(self, ms: Size) -> Setting { @after(ms).current() }
+
+// Whether each part that `change` names has just this long to go.
+pub spec fn Fade.arrives_in(self, change: Change, duration_ms: FadeMs) -> Bool {
+  (change.color is none or @color.remaining_ms == duration_ms)
+    and (change.brightness is none or @brightness.remaining_ms == duration_ms)
 }
 
 // Whether each part that `change` leaves out will be, at every moment from now on, where `before`

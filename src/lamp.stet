@@ -43,12 +43,32 @@ pub fn Lamp.request(edit self, change: Change, fade_ms: FadeMs) {
 
   // Starting a fade never causes a jump, even in the middle of another.
   claim fade_ms == 0 or @light().drive == (old self).light().drive
+  claim @has_obeyed(old self, change, fade_ms)
 
   @fade.redirect(change, fade_ms)
 }
 
+// Whether this is `before`, just after it was asked for `change`. Its drive levels may only have
+// moved if that was a direct command for something new.
+pub spec fn Lamp.has_obeyed(self, before: Lamp, change: Change, fade_ms: FadeMs) -> Bool {
+  opaque
+
+  @requested() == before.requested().changed_by(change)
+    and @fade.arrives_in(change, fade_ms)
+    and @fade.keeps_course(before.fade, change)
+    and self == Lamp { ..before, fade: @fade }
+    and ((fade_ms == 0 and not before.has_reached(change))
+      or @light().drive == before.light().drive)
+}
+
+// Whether each part that `change` names has ended a fade to just that value.
+pub spec fn Lamp.has_reached(self, change: Change) -> Bool {
+  @fade.arrives_in(change, 0) and @requested().changed_by(change) == @requested()
+}
+
 pub fn Lamp.advance_fade(edit self, ms: Size) {
   claim @requested() == (old self).requested()
+  claim self == Lamp { ..old self, fade: (old @fade).after(ms) }
   claim @fade.remaining_ms() == max((old @fade).remaining_ms() - ms, 0)
 
   @fade.advance(ms)

@@ -33,12 +33,36 @@ pub fn Room.new(lamp_count: LampCount, seed: Int) -> Room {
   }
 }
 
-fn lamp_numbers(count: Size) -> List<Int> { List.filled_by(count, index => index + 1) }
+fn lamp_numbers(count: Size) -> List<Int> {
+  claim result == range_list(1, count + 1)
+  claim every number in 1..=count { result.has(number) } by { prove result[number - 1] == number }
+
+  List.filled_by(count, index => index + 1)
+}
 
 pub fn Room.lamp(self, number: Int) -> read Lamp { @lamps[number - 1] }
 
+pub spec fn Room.has_lamp(self, number: Int) -> Bool { 1 <= number <= @lamps.size }
+
+pub spec fn Room.has_all(self, choice: List<Int>?) -> Bool {
+  chosen = choice else return true
+  every number in chosen { @has_lamp(number) }
+}
+
+pub spec fn is_chosen(choice: List<Int>?, number: Int) -> Bool {
+  chosen = choice else return true
+  chosen.has(number)
+}
+
 // Returns the chosen lamps' numbers, in order and once each. No choice means every lamp.
 pub fn Room.select(self, choice: List<Int>?) -> List<Int> {
+  claim succeeds == @has_all(choice)
+  claim if succeeds {
+    every number: Int {
+      result.has(number) == (@has_lamp(number) and is_chosen(choice, number))
+    }
+  }
+
   claim if succeeds {
     every at, number in result { not result[..at].has(number) }
   }
@@ -53,6 +77,24 @@ pub fn Room.select(self, choice: List<Int>?) -> List<Int> {
 }
 
 pub fn Room.set(edit self, choice: List<Int>?, change: Change, fade_ms: FadeMs) {
+  claim succeeds == (old self).has_all(choice)
+  claim if fails { identical(self, old self) }
+  claim @differs_only_in_lamps(old self)
+
+  // It reaches just the chosen lamps.
+  claim if succeeds {
+    every index, before in old @lamps {
+      if is_chosen(choice, index + 1) {
+        @lamps[index].has_obeyed(before, change, fade_ms)
+      } else {
+        @lamps[index] == before
+      }
+    }
+  }
+
+  // Starting a fade never causes a jump.
+  claim if fade_ms > 0 { @has_drives_of(old self) }
+
   // A command never changes the course of a part that it doesn't name.
   claim every index, before in old @lamps { @lamps[index].fade.keeps_course(before.fade, change) }
 
@@ -60,9 +102,9 @@ pub fn Room.set(edit self, choice: List<Int>?, change: Change, fade_ms: FadeMs) 
   for at, number in numbers {
     invariant every index, before in old @lamps {
       if numbers[..at].has(index + 1) {
-        @lamps[index].fade.keeps_course(before.fade, change)
+        @lamps[index].has_obeyed(before, change, fade_ms)
       } else {
-        @lamps[index].fade == before.fade
+        @lamps[index] == before
       }
     }
 
@@ -76,7 +118,34 @@ pub fn Room.save_scene(edit self, name: Str, choice: List<Int>?) {
 }
 
 pub fn Room.recall_scene(edit self, name: Str, fade_ms: FadeMs) {
-  for number, wanted in @scenes.get(name) {
+  spec saved = (old @scenes).find(name)
+  claim succeeds == (saved is not none)
+  claim if fails { identical(self, old self) }
+  claim @differs_only_in_lamps(old self)
+
+  // It reaches just the lamps that the scene was saved from.
+  claim if saved is some(scene) {
+    every index, before in old @lamps {
+      if scene.get(index + 1) is some(wanted) {
+        @lamps[index].has_obeyed(before, wanted.as_change(), fade_ms)
+      } else {
+        @lamps[index] == before
+      }
+    }
+  }
+
+  claim if fade_ms > 0 { @has_drives_of(old self) }
+
+  scene = @scenes.get(name)
+  for number, wanted in scene {
+    invariant every index, before in old @lamps {
+      if not _rest.has(index + 1) and scene.get(index + 1) is some(done) {
+        @lamps[index].has_obeyed(before, done.as_change(), fade_ms)
+      } else {
+        @lamps[index] == before
+      }
+    }
+
     @lamps[number - 1].request(wanted.as_change(), fade_ms)
   }
 }
@@ -93,8 +162,18 @@ pub fn Room.advance(edit self, ms: Size) {
   claim never panics
   claim terminates
 
+  // Each fade moves by just the time that has passed.
+  claim @time_ms == old @time_ms + ms and @lamps.size == old @lamps.size
+  claim every index, before in old @lamps { @lamps[index].fade == before.fade.after(ms) }
+  claim identical(self, Room { ..old self, lamps: @lamps, time_ms: @time_ms })
+
   end = @time_ms + ms
   while @time_ms < end {
+    invariant old @time_ms <= @time_ms <= end
+    invariant every index, before in old @lamps {
+      @lamps[index].fade == before.fade.after(@time_ms - old @time_ms)
+    }
+
     step = min(end - @time_ms, tick_ms - @time_ms % tick_ms)
     @time_ms += step
     for edit each in @lamps {
@@ -102,4 +181,48 @@ pub fn Room.advance(edit self, ms: Size) {
       if @time_ms % tick_ms == 0 { each.tick(@ambient) }
     }
   }
+}
+
+spec fn Room.differs_only_in_lamps(self, before: Room) -> Bool {
+  @lamps.size == before.lamps.size and identical(self, Room { ..before, lamps: @lamps })
+}
+
+pub spec fn Room.has_drives_of(self, other: Room) -> Bool {
+  @lamps.size == other.lamps.size
+    and every index, each in other.lamps { @lamps[index].light().drive == each.light().drive }
+}
+
+// Once a set's fade has had its time, the same set without a fade moves no lamp's drive levels.
+// This and the next are here for their claims, and nothing calls them.
+pub fn set_ends_as_direct_command(
+  take room: Room,
+  choice: List<Int>?,
+  change: Change,
+  fade_ms: FadeMs,
+  wait_ms: Size,
+) -> ProofOnly<Bool> {
+  require wait_ms >= fade_ms
+  claim if (old room).has_all(choice) { succeeds and result }
+
+  room.set(choice, change, fade_ms)
+  room.advance(wait_ms)
+  spec faded = room
+  room.set(choice, change, 0)
+  proof_only(room.has_drives_of(faded))
+}
+
+pub fn recall_ends_as_direct_command(
+  take room: Room,
+  name: Str,
+  fade_ms: FadeMs,
+  wait_ms: Size,
+) -> ProofOnly<Bool> {
+  require wait_ms >= fade_ms
+  claim if (old room).scenes.find(name) is not none { succeeds and result }
+
+  room.recall_scene(name, fade_ms)
+  room.advance(wait_ms)
+  spec faded = room
+  room.recall_scene(name, 0)
+  proof_only(room.has_drives_of(faded))
 }

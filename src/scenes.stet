@@ -36,6 +36,8 @@ pub fn Scenes.presets(lamp_numbers: [Int]) -> Scenes {
 
 pub fn Scenes.names(self) -> List<Text> { @by_name.keys().sorted() }
 
+pub spec fn Scenes.find(self, name: Str) -> Scene? { @by_name.get(name) }
+
 pub fn Scenes.get(self, name: Str) -> Scene fails SceneRefusal {
   @by_name.get(name) else fail :unknown_scene
 }

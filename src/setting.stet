@@ -14,7 +14,11 @@ pub const initial: Setting = Setting { color: Color { x: 4599, y: 4106 }, bright
 // A part that's left out keeps its target, and its course to it.
 pub data Change { color: Color?, brightness: Brightness? }
 
-pub fn Setting.as_change(self) -> Change { Change { color: @color, brightness: @brightness } }
+pub fn Setting.as_change(self) -> Change {
+  claim result.color == @color and result.brightness == @brightness
+
+  Change { color: @color, brightness: @brightness }
+}
 
 pub spec fn Setting.changed_by(self, change: Change) -> Setting {
   Setting { color: change.color else @color, brightness: change.brightness else @brightness }
