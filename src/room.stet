@@ -113,6 +113,21 @@ pub fn Room.set(edit self, choice: List<Int>?, change: Change, fade_ms: FadeMs) 
 }
 
 pub fn Room.save_scene(edit self, name: Str, choice: List<Int>?) {
+  claim succeeds == ((old self).has_all(choice) and (old @scenes).can_save(name))
+  claim if fails { identical(self, old self) }
+  claim identical(self, Room { ..old self, scenes: @scenes })
+
+  // It has what the chosen lamps were asked for, and not where their fades have got to.
+  claim if succeeds {
+    @scenes.find(name) is some(saved) and every number: Int {
+      if @has_lamp(number) and is_chosen(choice, number) {
+        saved.get(number) == @lamp(number).requested()
+      } else {
+        not saved.has(number)
+      }
+    }
+  }
+
   scene = Map.of(@select(choice), number => (number, @lamp(number).requested()))
   @scenes.save(name, scene)
 }
@@ -151,6 +166,9 @@ pub fn Room.recall_scene(edit self, name: Str, fade_ms: FadeMs) {
 }
 
 pub fn Room.set_age(edit self, choice: List<Int>?, hours: Hours) {
+  claim succeeds == (old self).has_all(choice)
+  claim if fails { identical(self, old self) }
+
   for number in @select(choice) { @lamps[number - 1].set_age(hours) }
 }
 

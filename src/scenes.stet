@@ -38,16 +38,33 @@ pub fn Scenes.names(self) -> List<Text> { @by_name.keys().sorted() }
 
 pub spec fn Scenes.find(self, name: Str) -> Scene? { @by_name.get(name) }
 
+pub spec fn Scenes.can_save(self, name: Str) -> Bool {
+  @by_name.size() < 150 or @find(name) is not none
+}
+
+pub spec fn Scenes.differs_only_at(self, before: Scenes, name: Str) -> Bool {
+  every other: Text { other == name or identical(@find(other), before.find(other)) }
+}
+
 pub fn Scenes.get(self, name: Str) -> Scene fails SceneRefusal {
   @by_name.get(name) else fail :unknown_scene
 }
 
 pub fn Scenes.save(edit self, name: Str, take scene: Scene) fails SceneRefusal {
+  claim succeeds == (old self).can_save(name)
+  claim if fails { identical(self, old self) }
+  claim if succeeds { @find(name) is some(saved) and identical(saved, old scene) }
+  claim @differs_only_at(old self, name)
+
   if @by_name.size() >= max_scenes and not @by_name.has(name) { fail :too_many_scenes }
   @by_name.put(name, scene)
 }
 
 pub fn Scenes.delete(edit self, name: Str) fails SceneRefusal {
+  claim succeeds == ((old self).find(name) is not none)
+  claim if fails { identical(self, old self) }
+  claim @find(name) is none and @differs_only_at(old self, name)
+
   if not @by_name.has(name) { fail :unknown_scene }
   @by_name.remove(name)
 }
