@@ -26,6 +26,10 @@ pub data Reply {
 
 pub Reply is Json
 
+pub proof fn reads_back_as_written(answer: Reply) {
+  claim json.try_decode<Reply>(json.encode(answer)) == answer
+}
+
 pub type ProblemCode = bad_request | unknown_lamp | unknown_scene | too_many_scenes
 pub data Problem { code: ProblemCode, message: Text }
 
@@ -48,6 +52,9 @@ pub data ByEmitter { red: Int, green: Int, blue: Int, warm_white: Int, cool_whit
 pub data SettingReport { xy: Xy, brightness: Hundredths }
 
 pub fn lamps(room: Room, numbers: [Int]) -> Reply {
+  claim result.ok and result.tells_of(room)
+  claim result.lamps is some(reports) and reports.map(report => report.lamp) == numbers
+
   Reply {
     time_ms: room.time_ms,
     ambient_celsius: Hundredths.units(room.ambient),
@@ -71,6 +78,9 @@ pub fn scene_refused(refusal: SceneRefusal) -> Reply {
 }
 
 fn lamp_report(number: Int, lamp: Lamp) -> LampReport {
+  claim never panics
+  claim result.lamp == number and result.tells_of(lamp)
+
   light = lamp.light()
   LampReport {
     lamp: number,
@@ -115,4 +125,60 @@ fn setting_report(setting: Setting) -> SettingReport {
 
 fn xy(color: Color) -> Xy {
   (TenThousandths.units(color.x), TenThousandths.units(color.y))
+}
+
+// Whether the reply has the room's time and air, and each report is true of the lamp that it names.
+pub spec fn Reply.tells_of(self, room: Room) -> Bool {
+  reports = @lamps else return false
+  @time_ms == room.time_ms and @ambient_celsius?.units == room.ambient and every report in reports {
+    room.has_lamp(report.lamp) and report.tells_of(room.lamp(report.lamp))
+  }
+}
+
+// These read a report field by field, and share no helper with the code that writes one.
+pub spec fn LampReport.tells_of(self, lamp: Lamp) -> Bool {
+  opaque
+
+  light = lamp.light()
+  @requested.tells_of(lamp.requested())
+    and tells_of_fade(@fade, lamp.fade)
+    and @actual.tells_of(light)
+    and @approximated == light.is_approximated
+    and @limited_by == light.limit
+    and Emitter.all.all(each => @drive.at(each) == light.drive.level(each))
+    and @watts.units == light.drive.milliwatts()
+    and @celsius.units == lamp.temperature()
+    and Emitter.all.all(each => @age_hours.at(each) == lamp.age_hours(each))
+}
+
+spec fn tells_of_fade(report: FadeReport?, fade: Fade) -> Bool {
+  told = report else return fade.remaining_ms() == 0
+  told.remaining_ms > 0
+    and told.remaining_ms == fade.remaining_ms()
+    and told.reached.tells_of(fade.current())
+}
+
+spec fn LightReport.tells_of(self, light: Light) -> Bool {
+  tells_of_color(@xy, light.color)
+    and @brightness.units == light.brightness
+    and @lumens.units == light.millilumens
+}
+
+spec fn SettingReport.tells_of(self, setting: Setting) -> Bool {
+  tells_of_color(@xy, setting.color) and @brightness.units == setting.brightness
+}
+
+spec fn tells_of_color(told: Xy?, color: Color?) -> Bool {
+  (x, y) = told else return color is none
+  color is some(real) and x.units == real.x and y.units == real.y
+}
+
+spec fn ByEmitter.at(self, of: Emitter) -> Int {
+  match of {
+    :red => @red
+    :green => @green
+    :blue => @blue
+    :warm_white => @warm_white
+    :cool_white => @cool_white
+  }
 }

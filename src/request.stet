@@ -28,6 +28,16 @@ pub Command is Json { tag = :member("op") }
 
 pub fn Command.is_query(self) -> Bool { self is :status(_) | :list_scenes }
 
+// The `lamps` of a command whose reply reports on just those.
+pub spec fn Command.reported_lamps(self) -> List<Int>? {
+  match self {
+    :status(selection) => selection.lamps
+    :set(light) => light.lamps
+    :age(age) => age.lamps
+    else => none
+  }
+}
+
 pub data Selection { lamps: List<Int>? }
 
 pub data SetLight {

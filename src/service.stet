@@ -84,11 +84,24 @@ fn apply(edit room: Room, command: Command) {
 
 // Reports on the part of the room that a command is about.
 fn describe(room: Room, command: Command) -> Reply {
+  claim succeeds == room.has_all(command.reported_lamps())
+  claim if succeeds { answers(result, command, room) }
+
   match command {
     :status(selection) => reply.lamps(room, room.select(selection.lamps))
     :set(light) => reply.lamps(room, room.select(light.lamps))
     :age(age) => reply.lamps(room, room.select(age.lamps))
     :list_scenes | :save_scene(_) | :delete_scene(_) => Reply { scenes: room.scenes.names() }
     :recall_scene(_) | :advance(_) | :ambient(_) => reply.lamps(room, room.select(none))
+  }
+}
+
+// Whether a command that's about lamps is told the truth of just those that it chose.
+spec fn answers(answer: Reply, command: Command, real: Room) -> Bool {
+  if command is :list_scenes | :save_scene(_) | :delete_scene(_) { return answer.ok }
+  reports = answer.lamps else return false
+  answer.ok and answer.tells_of(real) and every number: Int {
+    reports.map(report => report.lamp).has(number)
+      == (real.has_lamp(number) and room.is_chosen(command.reported_lamps(), number))
   }
 }
