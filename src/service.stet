@@ -36,6 +36,9 @@ pub fn keep_time() {
 // Returns the reply to a datagram. Only requests get one, since two servers that replied to each
 // other's errors would never stop.
 pub fn respond(sender: addr.Endpoint, datagram: [u8]) -> Text? {
+  // No request gets round the test for a repeat.
+  claim never uses apply except [State.carry_out]
+
   (id, answer) = match request.parse(datagram) {
     :valid(id, command) => (id, run(id, command, Sent { sender, datagram }))
     :invalid(id, reason) => (id, reply.problem(:bad_request, reason))
@@ -45,20 +48,39 @@ pub fn respond(sender: addr.Endpoint, datagram: [u8]) -> Text? {
   json.encode(Reply { ..answer, id })
 }
 
-// A repeat isn't carried out, and is told how things stand now.
 fn run(id: Int?, command: Command, sent: Sent) -> Reply {
   shared_state.change(Shared, (state, _) => {
     now = Clock.monotonic()
     state.catch_up(now)
-    is_repeat = id is not none and not command.is_query() and not state.recent.add(sent, now)
-    if not is_repeat { apply(edit state.room, command) }
-    describe(state.room, command)
+    state.carry_out(id, command, sent, now)
   }) catch refusal {
     match refusal {
       UnknownLamp(unknown) => reply.unknown_lamp(unknown)
       SceneRefusal(reason) => reply.scene_refused(reason)
     }
   }
+}
+
+// A repeat isn't carried out, and is told how things stand now.
+fn State.carry_out(edit self, id: Int?, command: Command, sent: Sent, now: MonotonicTime) -> Reply {
+  spec is_looking = command is :status(_) | :list_scenes
+
+  // A refusal, a query and a repeat all leave the room as it was.
+  claim if fails or is_looking { identical(@room, old @room) }
+  claim if id is not none and (old @recent).is_fresh(sent, now) { identical(@room, old @room) }
+
+  // Any other command is carried out, and if it has an id, its repeats will be known.
+  claim if id is none or (old @recent).time_of(sent) is none {
+    apply.calls.size == 1 and (id is none or is_looking or @recent.time_of(sent) == now)
+  }
+
+  claim @recent.keeps_fresh(old @recent, now)
+
+  claim if succeeds { answers(result, command, @room) }
+
+  is_repeat = id is not none and not command.is_query() and not @recent.add(sent, now)
+  if not is_repeat { apply(edit @room, command) }
+  describe(@room, command)
 }
 
 // What's left of a millisecond is kept for next time, or frequent requests would slow the clock.
@@ -70,6 +92,20 @@ fn State.catch_up(edit self, now: MonotonicTime) {
 }
 
 fn apply(edit room: Room, command: Command) {
+  claim if fails { identical(room, old room) }
+
+  // A command is refused only for a lamp or a scene that isn't there, or a scene too many.
+  claim succeeds == match command {
+    :set(_) | :age(_) => (old room).has_all(command.reported_lamps())
+    :save_scene(scene) => (old room).has_all(scene.lamps) and (old room).scenes.can_save(scene.name)
+    :recall_scene(scene) => (old room).scenes.find(scene.name) is not none
+    :delete_scene(scene) => (old room).scenes.find(scene.name) is not none
+    :status(_) | :list_scenes | :advance(_) | :ambient(_) => true
+  }
+
+  claim if command is :set(light) and light.fade_ms > 0 { room.has_drives_of(old room) }
+  claim if command is :recall_scene(scene) and scene.fade_ms > 0 { room.has_drives_of(old room) }
+
   match command {
     :status(_) | :list_scenes => {}
     :set(light) => room.set(light.lamps, light.change(), light.fade_ms)
