@@ -18,3 +18,15 @@ test "a flood pushes out only the oldest commands" {
   expect not recent.add(numbered(1), now)
   expect recent.add(numbered(0), now)
 }
+
+test "repeats take up no room, and old commands give theirs up" {
+  start = Clock.monotonic()
+  var recent = Recent.new()
+  for count in 0..100 {
+    expect recent.add(numbered(count % 10), start) == (count < 10)
+  }
+
+  expect recent.times.size() == 10 and recent.in_order.size() == 10
+  expect recent.add(numbered(10), start + 30s)
+  expect recent.times.size() == 1 and recent.in_order.size() == 1
+}
