@@ -44,3 +44,14 @@ test "from 5% up, rounding doesn't shift a color, however unevenly the emitters 
     }
   }
 }
+
+// The claims about brightness all take the rating as given.
+test "neutral and cool whites are rated for 800 lumens, and a pure color for 65% of its emitter" {
+  for kelvin in 4000..=6500 by 50 {
+    expect rated_millilumens(color.from_kelvin(kelvin)) == 800_000
+  }
+
+  for pure in [Emitter.red, :green, :blue] {
+    expect (rated_millilumens(pure.color) - pure.lumens * 650).abs() <= 5
+  }
+}
