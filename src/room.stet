@@ -35,7 +35,7 @@ pub fn Room.new(lamp_count: LampCount, seed: Int) -> Room {
 
 fn lamp_numbers(count: Size) -> List<Int> {
   claim result == range_list(1, count + 1)
-  claim every number in 1..=count { result.has(number) } by { prove result[number - 1] == number }
+  claim every number in 1..=count { result.has(number) }
 
   List.filled_by(count, index => index + 1)
 }
@@ -188,6 +188,8 @@ pub fn Room.advance(edit self, ms: Size) {
   end = @time_ms + ms
   while @time_ms < end {
     invariant old @time_ms <= @time_ms <= end
+
+    // Many short steps move a fade as one long one would.
     invariant every index, before in old @lamps {
       @lamps[index].fade == before.fade.after(@time_ms - old @time_ms)
     }

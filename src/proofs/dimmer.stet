@@ -73,11 +73,4 @@ proof fn uses_safe_power(mix: Drive, milliwatts: Size, fraction: Fraction) {
   claim mix.dimmed(fraction).milliwatts() >= milliwatts - 1
 
   prove mix.load() <= 20_000 * drive.full_level
-
-  fraction_fills(mix.load(), milliwatts * drive.full_level, fraction)
-}
-
-proof fn fraction_fills(load: Int, allowed: Int, fraction: Fraction) {
-  require load > 0, allowed >= 0, fraction < whole, fraction == allowed * whole / load
-  claim allowed < load and load * fraction + load > allowed * whole
 }

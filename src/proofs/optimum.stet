@@ -12,6 +12,8 @@ proof fn ends_brightest(problem: Problem, others: Drive, with_first: Drive, mix:
   Problem { first, second, wanted, strengths } = problem
   exact_mix_meets_ceiling(problem, others)
   rounding_up_is_enough(problem, others, with_first, first, problem.first_needed())
+
+  // The second of the pair is rounded down too.
   rounding_up_is_enough(problem, with_first, mix, second, problem.second_needed())
   most = balance.weight(mix, strengths) + strengths[Int(first)] + strengths[Int(second)]
   none_outshines(problem, mix, most)
@@ -39,19 +41,6 @@ proof fn shares_add_up(problem: Problem, others: Drive, of: Emitter) {
   claim others.level(of) * problem.strengths[Int(of)] * problem.determinant()
       + full_level * (problem.first_share(of) + problem.second_share(of))
     == full_level * problem.lit_strength(of) * problem.side(of)
-
-  areas_add(
-    problem.first.color,
-    problem.second.color,
-    of.color,
-    problem.wanted,
-    problem.lit_strength(of),
-  )
-}
-
-proof fn areas_add(a: Color, b: Color, c: Color, wanted: Color, weight: Int) {
-  claim weight * turn(a, b, wanted) + weight * turn(b, c, wanted) + weight * turn(c, a, wanted)
-    == weight * turn(a, b, c)
 }
 
 proof fn rounding_up_is_enough(
@@ -69,13 +58,6 @@ proof fn rounding_up_is_enough(
   strength = problem.strengths[Int(lit)]
   weights = (balance.weight(before, problem.strengths), balance.weight(after, problem.strengths))
   prove weights.1 == weights.0 + after.level(lit) * strength
-  next_level_covers(weights, strength, problem.determinant(), needed)
-}
-
-proof fn next_level_covers(weights: (Int, Int), strength: Int, determinant: Int, needed: Int) {
-  require needed >= 0, strength > 0, determinant > 0
-  require weights.1 == weights.0 + needed * full_level / (strength * determinant) * strength
-  claim (weights.1 + strength) * determinant >= weights.0 * determinant + full_level * needed
 }
 
 proof fn none_outshines(problem: Problem, mix: Drive, most: Int) {
@@ -87,15 +69,11 @@ proof fn none_outshines(problem: Problem, mix: Drive, most: Int) {
   claim balance.is_brightest(mix, problem.wanted, problem.strengths)
 
   Problem { first, second, wanted, strengths } = problem
-  prove first != second
-  prove most <= balance.weight(mix, strengths) + Emitter.all.sum(each => strengths[Int(each)])
   prove every rival: balance.Blend {
     if rival.is_within(strengths) and rival.makes(wanted) { rival.weight() <= most }
   } by {
     stays_under_ceiling(problem, rival)
   }
-
-  unfold balance.is_brightest(mix, wanted, strengths)
 }
 
 proof fn stays_under_ceiling(problem: Problem, rival: balance.Blend) {

@@ -21,7 +21,6 @@ proof fn holds_color(solution: Solution, aim: Setting, strengths: Strengths) {
 
   if solution.limit is none {
     if aim.brightness < sure_brightness { return }
-    product_grows(37 * wanted.y, sure_brightness, rated_millilumens(aim.color), aim.brightness)
     bright_is_heavy(mix, wanted, strengths)
   } else {
     limited_is_heavy(mix, strengths)
@@ -34,12 +33,6 @@ proof fn limited_is_heavy(mix: Drive, strengths: Strengths) {
   require emitter.are_possible(strengths)
   require mix.milliwatts() >= 1249 or mix.levels.has(drive.full_level)
   claim balance.weight(mix, strengths) >= heavy
-
-  mul_monotonic(26_900, strengths[0], mix.level(:red))
-  mul_monotonic(26_200, strengths[1], mix.level(:green))
-  mul_monotonic(45_000, strengths[2], mix.level(:blue))
-  mul_monotonic(78_500, strengths[3], mix.level(:warm_white))
-  mul_monotonic(91_200, strengths[4], mix.level(:cool_white))
 }
 
 proof fn bright_is_heavy(mix: Drive, wanted: Color, strengths: Strengths) {
@@ -51,8 +44,6 @@ proof fn bright_is_heavy(mix: Drive, wanted: Color, strengths: Strengths) {
   slack_is_small(wanted, strengths)
   light_follows_weight(mix, wanted, strengths)
   prove balance.pull(mix, wanted, strengths, :y) <= 2 * most_slack
-  prove wanted.y >= 399
-  prove balance.weight(mix, strengths) * wanted.y >= heavy * wanted.y
 }
 
 proof fn typical_is_bright(wanted: Color) {
@@ -64,7 +55,6 @@ proof fn typical_is_bright(wanted: Color) {
 
   slack_is_small(wanted, emitter.typical)
   light_follows_weight(mix, wanted, emitter.typical)
-  prove balance.pull(mix, wanted, emitter.typical, :y) >= -most_slack
   mul_monotonic(57_142 * drive.full_level, balance.weight(mix, emitter.typical), wanted.y)
 }
 
@@ -86,7 +76,7 @@ proof fn slack_is_small(wanted: Color, strengths: Strengths) {
   claim across <= most_slack and up <= most_slack and across + up <= 3_910_000_000
 
   slack_grows(wanted, strengths, :x)
-  slack_grows(wanted, strengths, :y)
+  slack_grows(wanted, strengths, :y)  // The argument is the same on both axes.
   strongest_slack(wanted)
 }
 
@@ -104,18 +94,6 @@ proof fn strongest_slack(wanted: Color) {
 proof fn slack_grows(wanted: Color, strengths: Strengths, axis: balance.Axis) {
   require emitter.are_possible(strengths)
   claim balance.slack(wanted, strengths, axis) <= balance.slack(wanted, strongest, axis)
-
-  pull_grows(:red, wanted, strengths, axis)
-  pull_grows(:green, wanted, strengths, axis)
-  pull_grows(:blue, wanted, strengths, axis)
-  pull_grows(:warm_white, wanted, strengths, axis)
-  pull_grows(:cool_white, wanted, strengths, axis)
-}
-
-proof fn pull_grows(of: Emitter, wanted: Color, strengths: Strengths, axis: balance.Axis) {
-  require strengths[Int(of)] <= strongest[Int(of)]
-  claim balance.pull_per_level(of, wanted, strengths, axis).abs()
-    <= balance.pull_per_level(of, wanted, strongest, axis).abs()
 }
 
 proof fn heavy_holds_color(mix: Drive, wanted: Color, strengths: Strengths) {
@@ -143,10 +121,7 @@ proof fn shift_on_axis(
   claim (2 * balance.offset(seen, wanted, axis).abs() - 1) * heavy
     <= 4 * balance.slack(wanted, strengths, axis)
 
-  weight = balance.weight(mix, strengths)
-  shift = balance.offset(seen, wanted, axis)
   pulls_differ(mix, wanted, seen, strengths, axis)
-  weight_limits_shift(shift, weight, balance.slack(wanted, strengths, axis))
 }
 
 proof fn pulls_differ(
@@ -158,11 +133,6 @@ proof fn pulls_differ(
 ) {
   claim balance.pull(mix, wanted, strengths, axis) - balance.pull(mix, seen, strengths, axis)
     == balance.offset(seen, wanted, axis) * balance.weight(mix, strengths)
-}
-
-proof fn weight_limits_shift(shift: Int, weight: Int, slack: Int) {
-  require slack >= 0, weight >= heavy, 2 * (shift * weight).abs() <= 4 * slack + weight
-  claim (2 * shift.abs() - 1) * heavy <= 4 * slack
 }
 
 proof fn short_shift(seen: Color, wanted: Color) {

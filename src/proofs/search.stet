@@ -51,24 +51,6 @@ proof fn share_moment(problem: Problem, line: Problem, other: Emitter) {
       + line.side(problem.first) * problem.first_share(other)
       + line.side(problem.second) * problem.second_share(other)
     == problem.lit_strength(other) * problem.side(other) * line.determinant()
-
-  Problem { first, second, wanted, .. } = problem
-  ends = (line.first.color, line.second.color)
-  turns_agree(first.color, second.color, other.color, wanted, ends, problem.lit_strength(other))
-}
-
-proof fn turns_agree(
-  a: Color,
-  b: Color,
-  c: Color,
-  wanted: Color,
-  line: (Color, Color),
-  weight: Int,
-) {
-  claim weight * turn(line.0, line.1, c) * turn(a, b, wanted)
-      + turn(line.0, line.1, a) * (weight * turn(b, c, wanted))
-      + turn(line.0, line.1, b) * (weight * turn(c, a, wanted))
-    == weight * turn(a, b, c) * turn(line.0, line.1, wanted)
 }
 
 // About any line, the balanced mix has the moment of its whole weight put at the wanted color.
@@ -134,8 +116,6 @@ proof fn turned_moment(problem: Problem, next: Problem, sides: (Int, Int)) {
       or each == problem.second
       or next.lit_strength(each) * next.side(each) == problem.lit_strength(each) * next.side(each)
   }
-
-  prove problem.side(problem.first) == 0 and problem.side(problem.second) == 0
 
   (after, before) = (next.moments_about(next), problem.moments_about(next))
   differ_in_two(after, before, problem.first, problem.second)
@@ -203,12 +183,7 @@ proof fn ceiling_falls(moment: Int, determinant: Int, next_moment: Int, next_det
 
   unit = max_determinant * max_determinant
   lower = ceiling(next_moment, next_determinant)
-  prove next_determinant > 0
-  product_grows(determinant, next_determinant, max_determinant, max_determinant)
-  mul_monotonic(lower * next_determinant, next_moment * unit, determinant)
   prove (lower + 1) * determinant * next_determinant <= moment * unit * next_determinant
-  prove (lower + 1) * determinant <= moment * unit
-  quotient_bound(moment * unit, determinant, lower + 1)
 }
 
 spec fn has_solvable_pair(wanted: Color, strengths: Strengths) -> Bool {
