@@ -489,3 +489,12 @@ test "a refused command works when it's resent, once its scene is there" {
     :resend(2),
   ])
 }
+
+test "a brightness and a temperature are rounded to the nearest hundredth" {
+  with_room(() => {
+    expect set(`"brightness":0.29`).requested.brightness == 0.29
+    expect set(`"brightness":12.344`).requested.brightness == 12.34
+    expect set(`"brightness":99.996`).requested.brightness == 100
+    expect ask(`{"op":"ambient","celsius":-39.996}`).ambient_celsius == -40
+  })
+}

@@ -103,6 +103,20 @@ fn apply(edit room: Room, command: Command) {
     :status(_) | :list_scenes | :advance(_) | :ambient(_) => true
   }
 
+  // The room is told just what the caller asked for.
+  claim match command {
+    :set(light) =>
+      Room.set(choice: light.lamps, change: light.change(), fade_ms: light.fade_ms) called
+    :recall_scene(scene) => Room.recall_scene(name: scene.name, fade_ms: scene.fade_ms) called
+    :save_scene(scene) => Room.save_scene(name: scene.name, choice: scene.lamps) called
+    :age(age) => Room.set_age(choice: age.lamps, hours: age.hours) called
+    :delete_scene(scene) => room.scenes.find(scene.name) is none
+    :advance(span) => Room.advance(ms: span.ms) called
+    :ambient(air) => room.ambient == air.ambient()
+    :status(_) | :list_scenes => identical(room, old room)
+  }
+
+  // Starting a fade never causes a jump.
   claim if command is :set(light) and light.fade_ms > 0 { room.has_drives_of(old room) }
   claim if command is :recall_scene(scene) and scene.fade_ms > 0 { room.has_drives_of(old room) }
 

@@ -94,3 +94,19 @@ test "a part that a set leaves out goes on as if there had been no set" (steps: 
     played.advance(step.wait_ms)
   }
 }
+
+test "a request finds the room up to date, even between two rounds of the timekeeper" {
+  with Shared = new(Room.new(1, 1), false) {
+    _ = tasks.sleep(250ms)
+    sender = addr.Endpoint { address: :v4(1), port: 1 }
+    answer = respond(sender, `{"op":"status"}`) else panic("a request gets a reply")
+    expect json.decode<Reply>(answer).time_ms == 250
+  }
+}
+
+test "the timekeeper leaves a request less than a second to catch up on" {
+  with Shared = new(Room.new(1, 1), false) {
+    _ = tasks.within(5500ms, keep_time)
+    expect shared_state.read(Shared, state => state.room.time_ms) == 5000
+  }
+}
