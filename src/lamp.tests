@@ -66,3 +66,22 @@ test "only the emitters that are lit grow older" {
   for _ in 0..2 * 36_000 { used.tick(heat.room_temperature) }
   expect Emitter.all.map(each => used.age_hours(each)) == [1, 0, 0, 0, 0]
 }
+
+test "each emitter's strength comes of its own grade and its own wear" {
+  var uneven = Lamp { grades: [950, 975, 1000, 1025, 1050] }
+  uneven.wear[Int(Emitter.blue)] = Wear.after(50_000)
+  for index, thousandths in [950, 975, 725, 1025, 1050] {
+    expect (uneven.strengths()[index] - emitter.typical[index] * thousandths / 1000).abs() <= 1
+  }
+}
+
+test "a lamp settles 7 °C above the air for each watt, and its own heat ages it" {
+  var warm = lamp_at(Emitter.red.color, full_brightness)
+  for _ in 0..18_000 { warm.tick(6000) }
+  expect (warm.temperature() - 6000 - warm.light().drive.milliwatts() * 7 / 10).abs() <= 2
+
+  // At 90% of full drive and 79 °C, an hour counts for over two.
+  warm.set_age(0)
+  for _ in 0..36_000 { warm.tick(6000) }
+  expect warm.age_hours(:red) == 2
+}
