@@ -76,6 +76,8 @@ fn State.carry_out(edit self, id: Int?, command: Command, sent: Sent, now: Monot
 
   claim @recent.keeps_fresh(old @recent, now)
 
+  // It adds no refusal of its own.
+  claim fails == (apply failed _ or describe failed _)
   claim if succeeds { answers(result, command, @room) }
 
   is_repeat = id is not none and not command.is_query() and not @recent.add(sent, now)
