@@ -4,16 +4,20 @@
 1. An overheating lamp gives up brightness before it changes color.
 2. A lamp holds its color as it warms up and ages, whatever its emitters' strengths.
 3. A lamp never heats itself past 90 °C.
-4. An unreachable color is reported as approximated.
+4. An unreachable color is reported as approximated, and a reachable one only if the light is really off.
 5. A fade ends on exactly the same drive levels as a direct command gives that lamp at that moment.
 6. Interrupting a fade never causes a jump: starting a fade never changes the drive levels at that instant. A command without a fade acts at once on what it names.
 7. Unless the lamp is dark, a command never changes the course of a part that it doesn't name.
 8. A request that's refused changes nothing, and one that's sent again with its id isn't carried out twice.
+9. A lamp is as bright as asked unless it reports a limit, and then it dims its mix only as far as it must.
+10. A command reaches just the chosen lamps, and each report is true of the lamp that it names.
+11. No color, heat or age of one lamp can stop the room's clock.
 
 ## Other rules
 - A left-out part that's already at its target has no fade left. A named part takes the whole `fade_ms`, even if it has nowhere to go, so the report has `fade` for that long.
 - The color fades in a straight line in xy, and the brightness in another, between values as they were requested. So the light lingers while the fade is beyond what the lamp can give.
 - A `set` or a recall that finds a lamp dark, which is at a brightness of 0.00, puts its color at the target at once. Until then, a color fade goes on in the dark.
+- A hot lamp dims its brightest mix. It doesn't switch to another that would give more light for the same watts.
 - An xy coordinate is rounded to four places, and a brightness or a temperature to two.
 - An sRGB color gives only the hue and the saturation, and black is refused.
 - An unknown field is refused. There's no reply to a datagram that's too long, isn't a JSON object with an `op`, or has a name twice.
