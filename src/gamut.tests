@@ -10,6 +10,10 @@ test "a spectral cyan lands between green and blue" {
   expect nearest(cyan) == Color { x: 1486, y: 2897 }
 }
 
+test "a color beside an edge lands on that edge, even if a corner is almost as near" {
+  expect distance_squared(nearest(Color { x: 3989, y: 9922 }), Color { x: 1752, y: 6960 }) <= 2
+}
+
 test "no point on the gamut's edge is noticeably nearer" (wanted: Color) {
   found = F64(distance_squared(nearest(wanted), wanted)).sqrt()
   for (start, end) in [(red, green), (green, blue), (blue, red)] {

@@ -276,6 +276,19 @@ test "switching off ends a wake-up fade, whose color is already at its target" {
   })
 }
 
+test "a fade among unreachable blues doesn't flicker back to pure blue" {
+  with_room(() => {
+    var before = set(`"color":{"xy":[0.1,0.04]},"brightness":100`).actual
+    _ = set(`"color":{"xy":[0.1,0.046]},"fade_ms":6000`)
+    for _ in 0..60 {
+      now = advance(100).actual
+      expect now.xy is some((_, y)) and before.xy is some((_, last)) and 0 <= y - last <= 0.0002
+      expect (now.lumens - before.lumens).abs() < 0.3
+      before = now
+    }
+  })
+}
+
 test "without a manual clock, a fade follows real time" {
   with_room([], () => {
     _ = ask(`{"op":"set","brightness":50,"fade_ms":10000}`)
