@@ -30,6 +30,7 @@ pub fn nearest(wanted: Color) -> Color {
   claim never panics
   claim is_reachable(result)
   claim (result == wanted) == is_reachable(wanted)
+  claim is_reachable(wanted) or stands_in(result, wanted)
 
   if is_reachable(wanted) { return wanted }
   var best = red
@@ -53,4 +54,29 @@ fn nearest_on_edge(wanted: Color, start: Color, end: Color) -> (Int, Int) {
   whole = distance_squared(start, end)
   along = ((wanted.x - start.x) * run + (wanted.y - start.y) * rise).clamp(0, whole)
   (start.x + (run * along).floor_div(whole), start.y + (rise * along).floor_div(whole))
+}
+
+// Whether `found` is the triangle's nearest point to a color outside it. Its distance from that
+// color would say too little, since a long stretch of an edge is all but equally far.
+spec fn stands_in(found: Color, wanted: Color) -> Bool {
+  [(red, green), (green, blue), (blue, red)].any(((start, end)) => {
+    is_foot(found, wanted, start, end) or (found == start and is_beyond(wanted, start))
+  })
+}
+
+// Whether `found` is where the perpendicular from `wanted` meets the edge, but for one unit in each
+// coordinate.
+spec fn is_foot(found: Color, wanted: Color, start: Color, end: Color) -> Bool {
+  (run, rise) = (end.x - start.x, end.y - start.y)
+  rounding = run.abs() + rise.abs()
+  turn(start, end, wanted) < 0
+    and turn(start, end, found).abs() <= rounding
+    and ((wanted.x - found.x) * run + (wanted.y - found.y) * rise).abs() <= rounding
+}
+
+// Whether every way from `corner` into the triangle leads further from `wanted`.
+spec fn is_beyond(wanted: Color, corner: Color) -> Bool {
+  [red, green, blue].all(other => {
+    (wanted.x - corner.x) * (other.x - corner.x) + (wanted.y - corner.y) * (other.y - corner.y) <= 0
+  })
 }
