@@ -33,27 +33,34 @@ pub fn nearest(wanted: Color) -> Color {
   claim is_reachable(wanted) or stands_in(result, wanted)
 
   if is_reachable(wanted) { return wanted }
-  var best = red
   for (start, end) in [(red, green), (green, blue), (blue, red)] {
-    (x, y) = nearest_on_edge(wanted, start, end)
+    if foot_on_edge(wanted, start, end) is some(foot) { return foot }
+  }
 
-    // Rounding may have left that point just outside, so try each way of rounding it.
-    for (right, up) in [(0, 0), (1, 0), (0, 1), (1, 1)] {
-      candidate = Color { x: x + right, y: y + up }
-      is_nearer = distance_squared(candidate, wanted) < distance_squared(best, wanted)
-      if is_nearer and is_reachable(candidate) { best = candidate }
-    }
+  nearer(wanted, nearer(wanted, red, green), blue)
+}
+
+// Where the perpendicular from `wanted` meets the edge. Returns none if it's inside that edge, or
+// past either end.
+fn foot_on_edge(wanted: Color, start: Color, end: Color) -> Color? {
+  (run, rise) = (end.x - start.x, end.y - start.y)
+  whole = distance_squared(start, end)
+  along = (wanted.x - start.x) * run + (wanted.y - start.y) * rise
+  if turn(start, end, wanted) >= 0 or along <= 0 or along >= whole { return none }
+  (x, y) = (start.x + (run * along).floor_div(whole), start.y + (rise * along).floor_div(whole))
+
+  // Rounding down may have left that point just outside, so try each way of rounding it.
+  var best: Color? = none
+  for (right, up) in [(0, 0), (1, 0), (0, 1), (1, 1)] {
+    candidate = Color { x: x + right, y: y + up }
+    if is_reachable(candidate) { best = nearer(wanted, best else candidate, candidate) }
   }
 
   best
 }
 
-// The coordinates are rounded down.
-fn nearest_on_edge(wanted: Color, start: Color, end: Color) -> (Int, Int) {
-  (run, rise) = (end.x - start.x, end.y - start.y)
-  whole = distance_squared(start, end)
-  along = ((wanted.x - start.x) * run + (wanted.y - start.y) * rise).clamp(0, whole)
-  (start.x + (run * along).floor_div(whole), start.y + (rise * along).floor_div(whole))
+fn nearer(wanted: Color, first: Color, second: Color) -> Color {
+  if distance_squared(second, wanted) < distance_squared(first, wanted) { second } else { first }
 }
 
 // Whether `found` is the triangle's nearest point to a color outside it. Its distance from that
