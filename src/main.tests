@@ -108,6 +108,12 @@ test "an unreachable color is reported as approximated, beside what's made inste
   })
 }
 
+test "a new lamp makes a deep green at 5%" {
+  with_room(() => {
+    expect not set(`"color":{"xy":[0.171,0.674]},"brightness":5`).approximated
+  })
+}
+
 test "a command changes only the lamps and the parts that it names" {
   with_room(() => {
     _ = ask(`{"op":"set","lamps":[1,2],"brightness":20}`)
