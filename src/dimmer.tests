@@ -45,6 +45,20 @@ test "from 5% up, rounding doesn't shift a color, however unevenly the emitters 
   }
 }
 
+// Rounding matters most near a corner, where a few levels of strong emitters tint a pure color.
+test "from 5% up, rounding doesn't shift a nearly pure color, even on the strongest lamp" {
+  corner = each(Emitter.red, Emitter.green, Emitter.blue).color
+  for x in corner.x - 300..=corner.x + 300 by 20 {
+    for y in corner.y - 300..=corner.y + 300 by 20 {
+      wanted = gamut.nearest(Color { x, y })
+      for brightness in 500..=700 {
+        made = solve(Setting { color: wanted, brightness }, strongest, 2500).drive.color(strongest)
+        expect made is some(seen) and color.distance_squared(seen, wanted) <= 10 * 10
+      }
+    }
+  }
+}
+
 // The claims about brightness all take the rating as given.
 test "neutral and cool whites are rated for 800 lumens, and a pure color for 65% of its emitter" {
   for kelvin in 4000..=6500 by 50 {
