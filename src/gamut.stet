@@ -1,7 +1,7 @@
 // Which colors the emitters can mix. Heat and age change an emitter's strength and not its color,
 // so this is the same for every lamp.
 import ./balance { Blend }
-import ./color { Color, distance_squared, turn }
+import ./color { Color, Coordinate, distance_squared, turn }
 import ./emitter { Emitter }
 
 const red: Color = Emitter.red.color
@@ -47,16 +47,25 @@ fn foot_on_edge(wanted: Color, start: Color, end: Color) -> Color? {
   whole = distance_squared(start, end)
   along = (wanted.x - start.x) * run + (wanted.y - start.y) * rise
   if turn(start, end, wanted) >= 0 or along <= 0 or along >= whole { return none }
-  (x, y) = (start.x + (run * along).floor_div(whole), start.y + (rise * along).floor_div(whole))
 
-  // Rounding down may have left that point just outside, so try each way of rounding it.
+  // Rounding may leave that point just outside, so try each way of rounding it.
   var best: Color? = none
-  for (right, up) in [(0, 0), (1, 0), (0, 1), (1, 1)] {
-    candidate = Color { x: x + right, y: y + up }
-    if is_reachable(candidate) { best = nearer(wanted, best else candidate, candidate) }
+  for y in roundings(start.y, end.y, along, whole) {
+    for x in roundings(start.x, end.x, along, whole) {
+      candidate = Color { x, y }
+      if is_reachable(candidate) { best = nearer(wanted, best else candidate, candidate) }
+    }
   }
 
   best
+}
+
+// The coordinate that's `along / whole` of the way from `start` to `end`, rounded down and up.
+fn roundings(start: Coordinate, end: Coordinate, along: Int, whole: Int) -> [Coordinate; 2] {
+  require 0 < along < whole
+
+  exact = start * (whole - along) + end * along
+  [exact / whole, exact.ceil_div(whole)]
 }
 
 fn nearer(wanted: Color, first: Color, second: Color) -> Color {
