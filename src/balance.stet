@@ -96,50 +96,60 @@ pub proof fn blend_moment(blend: Blend, a: Color, b: Color, wanted: Color) {
 
 pub proof fn dimming_keeps_color(
   mix: Drive,
+  dim: Drive,
   fraction: Fraction,
   wanted: Color,
   strengths: Strengths,
 ) {
-  require makes(mix, wanted, strengths, 1)
-  claim makes(mix.dimmed(fraction), wanted, strengths, 2)
+  require makes(mix, wanted, strengths, 1), dim.is_dimmed_from(mix, fraction)
+  claim makes(dim, wanted, strengths, 2)
 
-  dimming_on_axis(mix, fraction, wanted, strengths, :x)
-  dimming_on_axis(mix, fraction, wanted, strengths, :y)  // The argument is the same on both axes.
+  dimming_on_axis(mix, dim, fraction, wanted, strengths, :x)
+  dimming_on_axis(mix, dim, fraction, wanted, strengths, :y)  // It's the same on both axes.
 }
 
 proof fn dimming_on_axis(
   mix: Drive,
+  dim: Drive,
   fraction: Fraction,
   wanted: Color,
   strengths: Strengths,
   axis: Axis,
 ) {
   require pull(mix, wanted, strengths, axis).abs() <= slack(wanted, strengths, axis)
-  claim pull(mix.dimmed(fraction), wanted, strengths, axis).abs()
-    <= 2 * slack(wanted, strengths, axis)
+  require dim.is_dimmed_from(mix, fraction)
+  claim pull(dim, wanted, strengths, axis).abs() <= 2 * slack(wanted, strengths, axis)
 
-  dimming_error(mix.level(:red), fraction, pull_per_level(:red, wanted, strengths, axis))
-  dimming_error(mix.level(:green), fraction, pull_per_level(:green, wanted, strengths, axis))
-  dimming_error(mix.level(:blue), fraction, pull_per_level(:blue, wanted, strengths, axis))
-  dimming_error(
-    mix.level(:warm_white),
-    fraction,
-    pull_per_level(:warm_white, wanted, strengths, axis),
-  )
-  dimming_error(
-    mix.level(:cool_white),
-    fraction,
-    pull_per_level(:cool_white, wanted, strengths, axis),
-  )
   before = pull(mix, wanted, strengths, axis)
-  after = pull(mix.dimmed(fraction), wanted, strengths, axis)
+  after = pull(dim, wanted, strengths, axis)
+  dimming_errors(
+    mix,
+    dim,
+    fraction,
+    emitter.tabulate(each => pull_per_level(each, wanted, strengths, axis)),
+  )
   errors_add(before, after, fraction, slack(wanted, strengths, axis))
 }
 
-proof fn dimming_error(level: Int, fraction: Int, per_level: Int) {
-  require level >= 0, fraction >= 0
-  claim (level * fraction / whole * per_level * whole - level * per_level * fraction).abs()
-    <= whole * per_level.abs()
+proof fn dimming_errors(mix: Drive, dim: Drive, fraction: Fraction, per_level: [Int; 5]) {
+  spec before = Emitter.all.sum(each => mix.level(each) * per_level[Int(each)])
+  spec after = Emitter.all.sum(each => dim.level(each) * per_level[Int(each)])
+
+  require dim.is_dimmed_from(mix, fraction)
+
+  claim (after * whole - before * fraction).abs()
+    <= whole * Emitter.all.sum(each => per_level[Int(each)].abs())
+
+  dimming_error(mix.level(:red), dim.level(:red), fraction, per_level[0])
+  dimming_error(mix.level(:green), dim.level(:green), fraction, per_level[1])
+  dimming_error(mix.level(:blue), dim.level(:blue), fraction, per_level[2])
+  dimming_error(mix.level(:warm_white), dim.level(:warm_white), fraction, per_level[3])
+  dimming_error(mix.level(:cool_white), dim.level(:cool_white), fraction, per_level[4])
+}
+
+proof fn dimming_error(level: Int, dimmed: Int, fraction: Int, per_level: Int) {
+  require (dimmed * whole - level * fraction).abs() < whole
+  claim (dimmed * per_level * whole - level * per_level * fraction).abs() <= whole * per_level.abs()
 }
 
 proof fn errors_add(before: Int, after: Int, fraction: Fraction, most: Int) {

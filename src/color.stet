@@ -13,6 +13,11 @@ pub fn distance_squared(a: Color, b: Color) -> Int {
   (a.x - b.x) * (a.x - b.x) + (a.y - b.y) * (a.y - b.y)
 }
 
+// A color that's further than this from its aim, 0.001 on the xy diagram, is visibly another one.
+const tolerance = 10
+
+pub fn look_alike(a: Color, b: Color) -> Bool { distance_squared(a, b) <= tolerance * tolerance }
+
 // Twice the signed area of the triangle. It's positive if `c` is left of the line from `a` to `b`.
 pub fn turn(a: Color, b: Color, c: Color) -> Int {
   (b.x - a.x) * (c.y - a.y) - (b.y - a.y) * (c.x - a.x)

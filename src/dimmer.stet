@@ -73,15 +73,14 @@ pub fn solve(aim: Setting, strengths: Strengths, temperature: Temperature) -> So
     holds_color(result, aim, strengths)
   }
 
-  mix = mixer.brightest(gamut.nearest(aim.color), strengths)
-  prove every fraction: Fraction {
-    balance.makes(mix.dimmed(fraction), gamut.nearest(aim.color), strengths, 2)
-  } by {
-    balance.dimming_keeps_color(mix, fraction, gamut.nearest(aim.color), strengths)
+  wanted = gamut.nearest(aim.color)
+  mix = mixer.brightest(wanted, strengths)
+  prove every fraction: Fraction { balance.makes(mix.dimmed(fraction), wanted, strengths, 2) } by {
+    balance.dimming_keeps_color(mix, mix.dimmed(fraction), fraction, wanted, strengths)
   }
 
-  asked = rated_millilumens(aim.color) * aim.brightness * (whole / full_brightness)
-    / mix.millilumens(strengths)
+  share = rated_millilumens(aim.color) * aim.brightness
+  asked = share * (whole / full_brightness) / mix.millilumens(strengths)
   safe = heat.safe_milliwatts(temperature) * drive.full_level * whole / mix.load()
   proof gives_what_was_asked(mix, strengths, aim, asked, min(safe, min(asked, whole)))
   proof if safe < whole {
@@ -90,5 +89,44 @@ pub fn solve(aim: Setting, strengths: Strengths, temperature: Temperature) -> So
 
   if safe < min(asked, whole) { return Solution { drive: mix.dimmed(safe), limit: :heat } }
   if asked > whole { return Solution { drive: mix, limit: :emitters } }
-  Solution { drive: mix.dimmed(asked), limit: none }
+  Solution {
+    drive: dim_in_color(mix, asked, wanted, strengths, share / full_brightness),
+    limit: none,
+  }
+}
+
+// In a dim light, rounding every level down can shift the color. Rounding one of them up often
+// brings it back, without going over the light that was asked for.
+fn dim_in_color(
+  mix: Drive,
+  fraction: Fraction,
+  wanted: Color,
+  strengths: Strengths,
+  max_millilumens: Int,
+) -> Drive {
+  spec plain = mix.dimmed(fraction)
+  claim never panics
+  claim result.is_dimmed_from(mix, fraction)
+  claim result.load() <= plain.load() + Emitter.all.sum(each => each.milliwatts)
+  claim result == plain or result.millilumens(strengths) <= max_millilumens
+  claim result.millilumens(strengths) >= plain.millilumens(strengths) by {
+    rounding_down_is_dimmest(mix, result, fraction, strengths)
+  }
+
+  claim if balance.makes(mix, wanted, strengths, 1) {
+    balance.makes(result, wanted, strengths, 2)
+  } by {
+    balance.dimming_keeps_color(mix, result, fraction, wanted, strengths)
+  }
+
+  rounded_down = mix.dimmed(fraction)
+  seen = rounded_down.color(strengths) else return rounded_down
+  if color.look_alike(seen, wanted) { return rounded_down }
+  for favored in Emitter.all {
+    candidate = mix.dimmed_favoring(fraction, favored)
+    is_in_color = candidate.color(strengths) is some(made) and color.look_alike(made, wanted)
+    if is_in_color and candidate.millilumens(strengths) <= max_millilumens { return candidate }
+  }
+
+  rounded_down
 }

@@ -22,10 +22,25 @@ pub fn Drive.level(self, of: Emitter) -> Level { @levels[Int(of)] }
 
 // Dims every emitter by the same fraction, which keeps the color.
 pub fn Drive.dimmed(self, fraction: Fraction) -> Drive {
+  claim result.is_dimmed_from(self, fraction)
   claim result.load() * whole <= @load() * fraction
   claim (result.load() + Emitter.all.sum(each => each.milliwatts)) * whole >= @load() * fraction
 
   Drive { levels: emitter.tabulate(each => Level(@level(each) * fraction / whole)) }
+}
+
+// Like `dimmed`, but one emitter's level is rounded up.
+pub fn Drive.dimmed_favoring(self, fraction: Fraction, favored: Emitter) -> Drive {
+  claim result.is_dimmed_from(self, fraction)
+
+  var dim = @dimmed(fraction)
+  dim.levels[Int(favored)] = (@level(favored) * fraction).ceil_div(whole)
+  dim
+}
+
+// Whether each level is that fraction of the mix's, rounded either way.
+pub spec fn Drive.is_dimmed_from(self, mix: Drive, fraction: Fraction) -> Bool {
+  Emitter.all.all(each => (@level(each) * whole - mix.level(each) * fraction).abs() < whole)
 }
 
 // The power that's drawn, in milliwatts times `full_level` so that it's exact.

@@ -11,9 +11,6 @@ import ./heat { Ambient, Housing, Temperature }
 import ./setting { Change, Setting, full_brightness }
 import ./wear { Age, Hours, Wear }
 
-// A color that's further than this from its aim, 0.001 on the xy diagram, is visibly another one.
-const color_tolerance = 10
-
 pub type Lamp {
   grades: [Grade; 5],
   wear: [Wear; 5] = [Wear.after(0); 5],
@@ -139,8 +136,7 @@ pub fn Lamp.light(self) -> Light {
   rated = dimmer.rated_millilumens(aim.color)
 
   // Close to darkness, whole drive levels are too coarse to mix even a reachable color.
-  is_off_color = made is some(seen)
-    and color.distance_squared(seen, aim.color) > color_tolerance * color_tolerance
+  is_off_color = made is some(seen) and not color.look_alike(seen, aim.color)
   Light {
     drive: solution.drive,
     color: made,

@@ -66,6 +66,29 @@ proof fn reading_keeps_scale(before: Int, fraction: Fraction, after: Int) {
   claim is_scaled(before / luminance_per_millilumen, fraction, after / luminance_per_millilumen)
 }
 
+proof fn rounding_down_is_dimmest(
+  mix: Drive,
+  dim: Drive,
+  fraction: Fraction,
+  strengths: Strengths,
+) {
+  spec plain = mix.dimmed(fraction)
+
+  require dim.is_dimmed_from(mix, fraction)
+
+  claim dim.millilumens(strengths) >= plain.millilumens(strengths)
+
+  prove Emitter.all.all(each => dim.level(each) >= plain.level(each))
+  more_drive_gives_more_light(plain, dim, strengths)
+}
+
+proof fn more_drive_gives_more_light(low: Drive, high: Drive, strengths: Strengths) {
+  require Emitter.all.all(each => high.level(each) >= low.level(each))
+  claim high.millilumens(strengths) >= low.millilumens(strengths)
+
+  prove luminance(high, strengths) >= luminance(low, strengths)
+}
+
 proof fn uses_safe_power(mix: Drive, milliwatts: Size, fraction: Fraction) {
   require mix.load() > 0, fraction < whole
   require fraction == milliwatts * drive.full_level * whole / mix.load()
