@@ -77,6 +77,11 @@ test "only callers on a local network are served" {
   }
 }
 
+test "a stranger isn't served through Teredo or a site's NAT64, and nor is a group's address" {
+  stranger = each("2001:0:4136:e378:8000:63bf:f7f7:f7f7", "64:ff9b:1::8.8.8.8", "224.0.0.1")
+  expect addr.parse(stranger) is some(address) and not is_served(address)
+}
+
 test "the server stops cleanly when it's told to" {
   with_room(() => {
     since = checkpoint()
