@@ -33,6 +33,15 @@ fn next_datagram(socket: net.Socket) -> tasks.Next<Datagram> {
 }
 
 fn handle_datagram(socket: net.Socket, datagram: Datagram) {
+  // Only a caller on the local network reaches the room, or is sent anything.
+  claim before service.respond(caller, _) {
+    caller.address.scope() is :loopback | :private | :link_local
+  }
+
+  claim before Udp.reply(_, to, _) {
+    any service.respond(caller, _) returned _ { to.endpoint() == caller }
+  }
+
   endpoint = datagram.sender.endpoint() else return
   if not is_served(endpoint.address) { return }
   answer = service.respond(endpoint, datagram.bytes) else return
