@@ -19,9 +19,9 @@ data Options is cli.Cli {
 
 data Datagram { sender: net.Peer, bytes: List<u8> }
 
-// A sender's address can be forged, and replies are far larger than requests. Answering public
-// addresses would let anyone use this server to flood a stranger.
-fn is_served(address: addr.Addr) -> Bool { address.unmapped().scope() is not :public }
+// A sender's address can be forged, and replies are far larger than requests. Answering beyond
+// the local network would let anyone use this server to flood a stranger.
+fn is_served(address: addr.Addr) -> Bool { address.scope() is :loopback | :private | :link_local }
 
 fn next_datagram(socket: net.Socket) -> tasks.Next<Datagram> {
   var bytes = List<u8>()
