@@ -1,4 +1,4 @@
-// From the weakest that heat and age can leave an emitter, to the strongest that cold can make it.
+// Cold can make an emitter this strong. Heat and age leave it over 39%, so this goes further.
 type Percent = Int where 25 <= it <= 140
 
 fn strengths_at(percents: [Percent; 5]) -> Strengths {
@@ -6,8 +6,11 @@ fn strengths_at(percents: [Percent; 5]) -> Strengths {
 }
 
 fn expect_mixed(wanted: Color, strengths: Strengths) {
+  // Beside an emitter that's weaker than any lamp's, a level of the others can be worth two units.
+  is_too_weak = Emitter.all.any(of => strengths[Int(of)] < emitter.typical[Int(of)] * 39 / 100)
+  most = if is_too_weak { 5 } else { 2 }
   mix = brightest(wanted, strengths)
-  expect mix.color(strengths) is some(made) and color.distance_squared(made, wanted) <= 2
+  expect mix.color(strengths) is some(made) and color.distance_squared(made, wanted) <= most
   expect mix.levels.has(full_level)
 }
 
@@ -24,6 +27,17 @@ test "no three emitters are in line" {
 
 test "any reachable color is mixed" (wanted: Color, percents: [Percent; 5]) {
   expect_mixed(gamut.nearest(wanted), strengths_at(percents))
+}
+
+test "a green is mixed even if its emitter is far weaker than those that tint it" {
+  expect_mixed(gamut.nearest(Color { x: 0, y: 7004 }), strengths_at([25, 25, 118, 25, 113]))
+  for x in 1680..1760 {
+    for y in 6900..7000 {
+      for weak in [25, 39] {
+        expect_mixed(gamut.nearest(Color { x, y }), strengths_at([140, weak, 140, 140, 140]))
+      }
+    }
+  }
 }
 
 test "colors all over the gamut and along its edges are mixed" {
