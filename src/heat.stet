@@ -33,6 +33,7 @@ pub type Housing { microdegrees: Int = room_temperature * microdegrees_per_hundr
 pub fn Housing.new() -> Housing { Housing {} }
 
 pub fn Housing.temperature(self) -> Temperature {
+  claim (result * 10_000 - @microdegrees).abs() <= 5000
   claim safe_milliwatts(result) >= 1250
 
   (@microdegrees + microdegrees_per_hundredth / 2).floor_div(microdegrees_per_hundredth)

@@ -73,7 +73,11 @@ pub fn Lamp.advance_fade(edit self, ms: Size) {
 
 pub fn Lamp.temperature(self) -> Temperature { @housing.temperature() }
 
-pub fn Lamp.age_hours(self, of: Emitter) -> Age { @wear[Int(of)].hours() }
+pub fn Lamp.age_hours(self, of: Emitter) -> Age {
+  claim every index, each in Emitter.all { each != of or result == @wear[index].hours() }
+
+  @wear[Int(of)].hours()
+}
 
 pub fn Lamp.set_age(edit self, hours: Hours) { @wear = [Wear.after(hours); 5] }
 
@@ -92,6 +96,7 @@ pub fn Lamp.tick(edit self, ambient: Ambient) {
 
 pub fn Lamp.light(self) -> Light {
   spec reached = @fade.current()
+  spec rating = dimmer.rated_millilumens(reached.color)
   claim never panics
   claim if not gamut.is_reachable(@requested().color) { result.is_approximated }
   claim result.drive == @solve().drive
@@ -116,6 +121,7 @@ pub fn Lamp.light(self) -> Light {
   // The light is measured from the drive levels, and not copied from the request.
   claim result.color == result.drive.color(@strengths())
   claim result.millilumens == result.drive.millilumens(@strengths())
+  claim 2 * (result.brightness * rating - result.millilumens * 10_000).abs() <= rating
 
   // It's as bright as asked, unless it reports a limit that it has really met.
   claim result.millilumens <= dimmer.asked_millilumens(reached) + 1

@@ -40,7 +40,12 @@ fn lamp_numbers(count: Size) -> List<Int> {
   List.filled_by(count, index => index + 1)
 }
 
-pub fn Room.lamp(self, number: Int) -> read Lamp { @lamps[number - 1] }
+pub fn Room.lamp(self, number: Int) -> read Lamp {
+  // Reports and scenes number the lamps as commands do.
+  claim every index, each in @lamps { index + 1 != number or result == each }
+
+  @lamps[number - 1]
+}
 
 pub spec fn Room.has_lamp(self, number: Int) -> Bool { 1 <= number <= @lamps.size }
 
