@@ -81,6 +81,11 @@ pub fn Lamp.age_hours(self, of: Emitter) -> Age {
 
 pub fn Lamp.set_age(edit self, hours: Hours) { @wear = [Wear.after(hours); 5] }
 
+// Whether this is `before`, with every emitter made that old.
+pub spec fn Lamp.is_aged(self, before: Lamp, hours: Hours) -> Bool {
+  Emitter.all.all(each => @age_hours(each) == hours) and self == Lamp { ..before, wear: @wear }
+}
+
 // Runs the hardware for `heat.tick_ms`.
 pub fn Lamp.tick(edit self, ambient: Ambient) {
   claim never panics

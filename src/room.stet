@@ -121,6 +121,7 @@ pub fn Room.save_scene(edit self, name: Str, choice: List<Int>?) {
   claim succeeds == ((old self).has_all(choice) and (old @scenes).can_save(name))
   claim if fails { identical(self, old self) }
   claim identical(self, Room { ..old self, scenes: @scenes })
+  claim @scenes.differs_only_at(old @scenes, name)
 
   // It has what the chosen lamps were asked for, and not where their fades have got to.
   claim if succeeds {
@@ -173,8 +174,31 @@ pub fn Room.recall_scene(edit self, name: Str, fade_ms: FadeMs) {
 pub fn Room.set_age(edit self, choice: List<Int>?, hours: Hours) {
   claim succeeds == (old self).has_all(choice)
   claim if fails { identical(self, old self) }
+  claim @differs_only_in_lamps(old self)
 
-  for number in @select(choice) { @lamps[number - 1].set_age(hours) }
+  // It reaches just the chosen lamps.
+  claim if succeeds {
+    every index, before in old @lamps {
+      if is_chosen(choice, index + 1) {
+        @lamps[index].is_aged(before, hours)
+      } else {
+        @lamps[index] == before
+      }
+    }
+  }
+
+  numbers = @select(choice)
+  for at, number in numbers {
+    invariant every index, before in old @lamps {
+      if numbers[..at].has(index + 1) {
+        @lamps[index].is_aged(before, hours)
+      } else {
+        @lamps[index] == before
+      }
+    }
+
+    @lamps[number - 1].set_age(hours)
+  }
 }
 
 // Ticks fall at fixed times, so how often callers look at the room makes no difference to it.

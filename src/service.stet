@@ -118,6 +118,18 @@ fn apply(edit room: Room, command: Command) {
     :status(_) | :list_scenes => identical(room, old room)
   }
 
+  // And nothing else happens to its clock, its air, its scenes or its lamps.
+  claim room.time_ms - (old room).time_ms == if command is :advance(span) { span.ms } else { 0 }
+  claim command is :ambient(_) or room.ambient == (old room).ambient
+  claim match command {
+    :save_scene(scene) => room.scenes.differs_only_at((old room).scenes, scene.name)
+    :delete_scene(scene) => room.scenes.differs_only_at((old room).scenes, scene.name)
+    else => identical(room.scenes, (old room).scenes)
+  }
+
+  claim Room.set.calls.size + Room.recall_scene.calls.size + Room.set_age.calls.size
+    == if command is :set(_) | :recall_scene(_) | :age(_) { 1 } else { 0 }
+
   // Starting a fade never causes a jump.
   claim if command is :set(light) and light.fade_ms > 0 { room.has_drives_of(old room) }
   claim if command is :recall_scene(scene) and scene.fade_ms > 0 { room.has_drives_of(old room) }
