@@ -39,6 +39,13 @@ pub fn respond(sender: addr.Endpoint, datagram: [u8]) -> Text? {
   // No request gets round the test for a repeat.
   claim never uses apply except [State.carry_out]
 
+  // That test gets the request as it was read, and from whom.
+  claim before State.carry_out(_, given_id, given, sent, _) {
+    sent == Sent { sender, datagram } and any request.parse(bytes) returned parsed {
+      bytes == datagram and identical(parsed, :valid(given_id, given))
+    }
+  }
+
   (id, answer) = match request.parse(datagram) {
     :valid(id, command) => (id, run(id, command, Sent { sender, datagram }))
     :invalid(id, reason) => (id, reply.problem(:bad_request, reason))
@@ -75,6 +82,7 @@ fn State.carry_out(edit self, id: Int?, command: Command, sent: Sent, now: Monot
   }
 
   claim @recent.keeps_fresh(old @recent, now)
+  claim before apply(_, applied) { identical(applied, command) }
 
   // It adds no refusal of its own.
   claim fails == (apply failed _ or describe failed _)
