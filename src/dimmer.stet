@@ -30,7 +30,9 @@ pub data Solution { drive: Drive, limit: Limit? }
 pub fn rated_millilumens(wanted: Color) -> Int {
   claim never panics
   claim 29_000 <= result <= 800_000
-  claim result >= 37 * gamut.nearest(wanted).y by { typical_is_bright(gamut.nearest(wanted)) }
+  claim result >= 37 * gamut.nearest(wanted).y by {
+    typical_is_bright(gamut.nearest(wanted))  // That gives 57, of which 65% is rated.
+  }
 
   most = mixer.brightest(gamut.nearest(wanted), emitter.typical).millilumens(emitter.typical)
   min(most * rated_percent / 100, max_rated_millilumens)

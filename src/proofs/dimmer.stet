@@ -78,15 +78,12 @@ proof fn rounding_down_is_dimmest(
 
   claim dim.millilumens(strengths) >= plain.millilumens(strengths)
 
-  prove Emitter.all.all(each => dim.level(each) >= plain.level(each))
   more_drive_gives_more_light(plain, dim, strengths)
 }
 
 proof fn more_drive_gives_more_light(low: Drive, high: Drive, strengths: Strengths) {
   require Emitter.all.all(each => high.level(each) >= low.level(each))
   claim high.millilumens(strengths) >= low.millilumens(strengths)
-
-  prove luminance(high, strengths) >= luminance(low, strengths)
 }
 
 proof fn uses_safe_power(mix: Drive, milliwatts: Size, fraction: Fraction) {
