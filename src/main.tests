@@ -522,3 +522,65 @@ test "a brightness and a temperature are rounded to the nearest hundredth" {
     expect ask(`{"op":"ambient","celsius":-39.996}`).ambient_celsius == -40
   })
 }
+
+// Where a lamp's fade has got to.
+fn reached(report: LampReport) -> SettingReport { report.fade?.reached else report.requested }
+
+fn is_near(brightness: Hundredths, expected: Hundredths) -> Bool {
+  (brightness - expected).abs() <= 0.02
+}
+
+// Plays an app that restates a fade after each step, from when `from_ms` is left until `to_ms` is.
+// Returns the first lamp's last report.
+fn restate(fields: Str, from_ms: Int, to_ms: Int, step_ms: Int = 100) -> LampReport {
+  for passed_ms in step_ms..=from_ms - to_ms by step_ms {
+    _ = send("\{\"op\":\"advance\",\"ms\":{step_ms}}")
+    _ = send("\{\"op\":\"set\",\"lamps\":[1],{fields},\"fade_ms\":{from_ms - passed_ms}}")
+  }
+
+  advance(0)
+}
+
+test "a slow rise keeps its pace when it's restated every 100 ms" {
+  with_room(() => {
+    _ = set(`"lamps":[1],"brightness":100,"fade_ms":1800000`)
+    expect is_near(reached(restate(`"brightness":100`, 1_800_000, 1_350_000)).brightness, 25)
+    expect is_near(reached(restate(`"brightness":100`, 1_350_000, 900_000)).brightness, 50)
+    expect is_near(reached(restate(`"brightness":100`, 900_000, 450_000)).brightness, 75)
+    ended = restate(`"brightness":100`, 450_000, 0)
+    expect ended.fade is none and set(`"brightness":100`).drive == ended.drive
+  })
+}
+
+test "a restated fade-out keeps its pace, and a scene takes over from where it has got to" {
+  with_room(() => {
+    _ = set(`"lamps":[1],"brightness":60`)
+    expect ask(`{"op":"save_scene","name":"up"}`).ok
+    _ = set(`"lamps":[1],"brightness":0,"fade_ms":1800000`)
+    halfway = restate(`"brightness":0`, 1_800_000, 900_000)
+    expect is_near(reached(halfway).brightness, 30)
+    expect reports(`{"op":"recall_scene","name":"up","fade_ms":1000}`)[0].drive == halfway.drive
+    expect is_near(reached(advance(500)).brightness, 45)
+  })
+}
+
+test "a slow color fade keeps to its line when it's restated each second" {
+  with_room(() => {
+    expect set(`"lamps":[1],"color":{"kelvin":2700},"brightness":30`).requested.xy == (0.46, 0.411)
+    started = set(`"lamps":[1],"color":{"kelvin":6500},"fade_ms":3600000`)
+    expect started.requested.xy == (0.3135, 0.3235)
+    (x, y) = reached(restate(`"color":{"kelvin":6500}`, 3_600_000, 1_800_000, 1000)).xy
+    expect 0.3866 <= x <= 0.3869 and 0.3671 <= y <= 0.3674
+  })
+}
+
+test "a fade that's sent again with the same fade_ms covers its share of what's left each time" {
+  with_room(() => {
+    for _ in 0..6000 {
+      _ = send(`{"op":"set","lamps":[1],"brightness":100,"fade_ms":1200000}`)
+      _ = send(`{"op":"advance","ms":100}`)
+    }
+
+    expect is_near(reached(advance(0)).brightness, 39.35)
+  })
+}
