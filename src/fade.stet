@@ -94,6 +94,38 @@ pub spec fn Fade.keeps_course(self, before: Fade, change: Change) -> Bool {
   }
 }
 
+// However often a command is restated with the time that's left, up to ten times a second for a
+// day, the fade stays within a last digit of where it would have been. This is here for its claim,
+// and nothing calls it.
+pub fn restating_keeps_course(
+  before: Fade,
+  change: Change,
+  fade_ms: FadeMs,
+  waits: [FadeMs],
+) -> Bool {
+  require waits.size <= 864_000
+  claim result
+
+  var fade = copy before
+  fade.redirect(change, fade_ms)
+  var restated = copy fade, left_ms = fade_ms, was_found_dark = false
+  for wait_ms in waits {
+    restated.redirect(change, left_ms)
+    was_found_dark = was_found_dark or restated.current().brightness == 0
+    restated.advance(wait_ms)
+    fade.advance(wait_ms)
+    left_ms -= min(wait_ms, left_ms)
+  }
+
+  // A dark lamp's color goes straight to its target. That can only cut a color's fade short if the
+  // command doesn't name both parts.
+  is_let_off = was_found_dark and (change.color is none or change.brightness is none)
+  (got, expected) = (restated.current(), fade.current())
+  keeps_color =
+    (got.color.x - expected.color.x).abs() <= 1 and (got.color.y - expected.color.y).abs() <= 1
+  (got.brightness - expected.brightness).abs() <= 1 and (keeps_color or is_let_off)
+}
+
 fn Course.at_rest(value: T) -> Course<T> {
   Course { origin: value, target: value, duration_ms: 0, remaining_ms: 0 }
 }

@@ -74,3 +74,88 @@ test "however often it's interrupted, a fade keeps to its pace" (
     fade.advance(wait_ms)
   }
 }
+
+// One number's fade, in floats, whose rounding is far too small to matter here.
+data Line { at: F64, target: F64, left_ms: Int = 0 }
+
+fn Line.toward(self, target: Int, left_ms: Int) -> Line {
+  Line { at: if left_ms == 0 { F64(target) } else { @at }, target: F64(target), left_ms }
+}
+
+fn Line.after(self, ms: Int) -> Line {
+  if ms >= @left_ms { return Line { at: @target, target: @target } }
+  Line { ..self, at: @at + (@target - @at) * F64(ms) / F64(@left_ms), left_ms: @left_ms - ms }
+}
+
+fn Line.is_near(self, value: Int) -> Bool { (F64(value) - @at).abs() <= 2.0 }
+
+// A fade beside what exact arithmetic gives.
+data Modeled { fade: Fade, x: Line, y: Line, brightness: Line }
+
+fn Modeled.new(start: Setting) -> Modeled {
+  zero = Line { at: 0.0, target: 0.0 }
+  Modeled {
+    fade: Fade.at_rest(start),
+    x: zero.toward(start.color.x, 0),
+    y: zero.toward(start.color.y, 0),
+    brightness: zero.toward(start.brightness, 0),
+  }
+}
+
+fn Modeled.command_and_wait(edit self, change: Change, fade_ms: FadeMs, wait_ms: Size) {
+  if change.color is some(wanted) {
+    @x = @x.toward(wanted.x, fade_ms)
+    @y = @y.toward(wanted.y, fade_ms)
+  }
+
+  if @fade.current().brightness == 0 {
+    @x.at = @x.target
+    @y.at = @y.target
+  }
+
+  if change.brightness is some(wanted) { @brightness = @brightness.toward(wanted, fade_ms) }
+  @x = @x.after(wait_ms)
+  @y = @y.after(wait_ms)
+  @brightness = @brightness.after(wait_ms)
+
+  @fade.redirect(change, fade_ms)
+  @fade.advance(wait_ms)
+  reached = @fade.current()
+  expect @brightness.is_near(reached.brightness)
+  expect @x.is_near(reached.color.x) and @y.is_near(reached.color.y)
+}
+
+type Minutes = Int where 0 <= it <= 1440
+type Rounds = Int where 1 <= it <= 500
+type Wait = Int where 0 <= it <= 1000
+
+// An app's commands, which it sends in turn for some rounds. `counts_down` keeps their end times.
+data Habit { commands: Commands, counts_down: Bool, rounds: Rounds, wait_ms: Wait }
+type Commands = List<(Change, Minutes)> where it.size <= 3
+
+test "whatever commands keep coming, a fade is where exact arithmetic puts it" (
+  start: Setting,
+  habits: [Habit],
+) {
+  var modeled = Modeled.new(start)
+  for habit in habits {
+    var passed_ms = 0
+    for _ in 0..habit.rounds {
+      for (change, minutes) in habit.commands {
+        fade_ms = max(minutes * 60_000 - passed_ms, 0)
+        modeled.command_and_wait(change, fade_ms, habit.wait_ms)
+        if habit.counts_down { passed_ms += habit.wait_ms }
+      }
+    }
+  }
+}
+
+test "ten commands a second for a whole day don't add up to an error" {
+  target = each(bright_blue, Setting { color: Color { x: 6397, y: 3302 }, brightness: 0 })
+  counts_down = each(true, false)
+  var modeled = Modeled.new(dim_red)
+  for count in 0..864_000 {
+    fade_ms = if counts_down { 86_400_000 - count * 100 } else { 86_400_000 }
+    modeled.command_and_wait(target.as_change(), fade_ms, 100)
+  }
+}
