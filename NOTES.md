@@ -4,7 +4,6 @@
 1. Is it enough to remember 4,096 commands? Above 136 commands with ids a second, from all callers together, one is forgotten before its 30 seconds are up, and its repeat is carried out again. The alternatives are a larger limit, or a new error that refuses commands while the memory is full.
 2. Should a hot lamp switch to a mix that gives more light for each watt? It dims its brightest mix. At the cool white's own color, that emitter alone would give about a fifth more light.
 3. Should a fade start from the light that a limited lamp really gives? It starts from what was requested, so a lamp that heat holds at 41% shows nothing of the first 59% of a fade from 100% to dark.
-4. Will the app restate slow fades many times a second? Each new command starts from the last whole 0.01% or 0.0001 in xy, so such a fade lags. A 20-minute rise that's restated every 100 ms is at 40% halfway through. The alternative is to keep a fade's position more finely than it's reported.
 
 ## Rules that must always hold
 1. An overheating lamp gives up brightness before it changes color.
@@ -20,11 +19,13 @@
 11. No color, heat or age of one lamp can stop the room's clock.
 12. The color that stands in for an unreachable one is the nearest, so it moves smoothly in a fade.
 13. Only a caller on the local network reaches the room, or is sent anything.
+14. Restating a fade, up to ten times a second, doesn't change its pace or its path.
 
 ## Other rules
-- A left-out part that's already at its target has no fade left. A named part takes the whole `fade_ms`, even if it has nowhere to go, so the report has `fade` for that long.
+- A left-out part that's already exactly at its target has no fade left. One that only reads as its target goes on. A named part takes the whole `fade_ms`, even if it has nowhere to go, so the report has `fade` for that long.
 - The color fades in a straight line in xy, and the brightness in another, between values as they were requested. So the light lingers while the fade is beyond what the lamp can give.
-- A `set` or a recall that finds a lamp dark, which is at a brightness of 0.00, puts its color at the target at once. Until then, a color fade goes on in the dark.
+- A fade's `reached` moves to a digit only once the fade has really got there, in either direction, and the light follows `reached`. So a restated fade may read 49.99 at its halfway point, and a lamp that's fading out is lit until the end.
+- A `set` or a recall that finds a lamp dark, which is when its brightness reads 0.00, puts its color at the target at once, even if it only restates that color's fade. Until then, a color fade goes on in the dark.
 - A hot lamp dims its brightest mix. It doesn't switch to another that would give more light for the same watts.
 - An xy coordinate is rounded to four places, and a brightness or a temperature to two.
 - An sRGB color gives only the hue and the saturation, and black is refused.

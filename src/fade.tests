@@ -1,3 +1,5 @@
+import ./color { Color }
+
 const dim_red: Setting = Setting { color: Color { x: 6400, y: 3300 }, brightness: 2000 }
 const bright_blue: Setting = Setting { color: Color { x: 1600, y: 500 }, brightness: 10_000 }
 
@@ -38,14 +40,34 @@ test "a dark lamp takes a new color at once, and goes on rising" {
   expect fade.current() == Setting { ..bright_blue, brightness: 1 }
 }
 
+test "a left-out part goes on if it only reads as its target" {
+  var fade = Fade.at_rest(dim_red)
+  fade.redirect(bright_blue.as_change(), 80_000)
+  fade.advance(9)
+  fade.redirect(dim_red.as_change(), 1000)
+  fade.redirect(Change { color: dim_red.color, brightness: none }, 0)
+  expect fade.current() == dim_red and fade.remaining_ms() == 1000
+}
+
+test "a restated fade-out stays lit to its end, so its color isn't cut short" {
+  var fade = Fade.at_rest(Setting { ..dim_red, brightness: 1 })
+  for left_ms in reverse 1..=4800 {
+    fade.redirect(Change { color: bright_blue.color, brightness: 0 }, left_ms)
+    expect fade.current().brightness == 1 and fade.current().color.x == 1600 + left_ms
+    fade.advance(1)
+  }
+
+  expect fade.current() == Setting { ..bright_blue, brightness: 0 }
+}
+
 test "after a command, the time left is its own or that of a left-out part that's still moving" (
   steps: [(Change, FadeMs, FadeMs)],
 ) {
   var fade = Fade.at_rest(dim_red), now = 0, color_end = 0, brightness_end = 0
   for (change, duration_ms, wait_ms) in steps {
-    reached = fade.current()
-    if reached.brightness == 0 or reached.color == fade.target().color { color_end = now }
-    if reached.brightness == fade.target().brightness { brightness_end = now }
+    is_dark = fade.current().brightness == 0
+    if is_dark or fade.color_position() == fade.color.target { color_end = now }
+    if fade.brightness_position() == fade.brightness.target { brightness_end = now }
     if change.color is not none { color_end = now + duration_ms }
     if change.brightness is not none { brightness_end = now + duration_ms }
 
@@ -56,19 +78,24 @@ test "after a command, the time left is its own or that of a left-out part that'
   }
 }
 
+// Of one millisecond. Progress from before it may take the reading one digit further.
+fn expect_pace(before: Position, after: Position, duration_ms: FadeMs) {
+  expect (after.in_parts() - before.in_parts()).abs() <= 10_000 * parts / max(duration_ms, 1)
+  expect (after.reading - before.reading).abs() <= 10_000 / max(duration_ms, 1) + 1
+}
+
 test "however often it's interrupted, a fade keeps to its pace" (
   steps: [(Setting, FadeMs, FadeMs)],
 ) {
   var fade = Fade.at_rest(dim_red)
   for (target, duration_ms, wait_ms) in steps {
-    before = fade.current()
+    before = copy fade
     fade.redirect(target.as_change(), duration_ms)
     fade.advance(1)
-    after = fade.current()
-    pace = 10_000 / max(duration_ms, 1)
-    expect (after.brightness - before.brightness).abs() <= pace
-    if before.brightness > 0 {
-      expect color.distance_squared(before.color, after.color) <= 2 * pace * pace
+    expect_pace(before.brightness_position(), fade.brightness_position(), duration_ms)
+    if before.current().brightness > 0 {
+      expect_pace(before.color_position().x, fade.color_position().x, duration_ms)
+      expect_pace(before.color_position().y, fade.color_position().y, duration_ms)
     }
 
     fade.advance(wait_ms)
