@@ -110,3 +110,29 @@ test "the timekeeper leaves a request less than a second to catch up on" {
     expect shared_state.read(Shared, state => state.room.time_ms) == 5000
   }
 }
+
+// Time stands still in these tests unless they sleep, however many datagrams they send.
+fn ask(datagram: Str, caller: u16 = 1) -> Reply {
+  sender = addr.Endpoint { address: :v4(1), port: caller }
+  json.try_decode<Reply>(respond(sender, datagram) else panic("a request gets a reply"))
+    else panic("a reply can be read")
+}
+
+fn requested_brightnesses() -> List<reply.Hundredths> {
+  reports = ask(`{"op":"status"}`).lamps else panic("the lamps are reported")
+  reports.map(report => report.requested.brightness)
+}
+
+test "a late copy isn't carried out again, however busy another caller has been" {
+  with Shared = new(Room.new(2, 1), true) {
+    first = `{"id":1,"op":"set","lamps":[1],"brightness":80}`
+    expect ask(first).ok and ask(`{"op":"set","lamps":[1],"brightness":0}`).ok
+    for id in 0..20_000 {
+      expect ask("\{\"id\":{id},\"op\":\"set\",\"lamps\":[2],\"brightness\":5}", caller: 2).ok
+    }
+
+    _ = tasks.sleep(29_999ms)
+    expect ask(first).ok
+    expect requested_brightnesses() == [0, 5]
+  }
+}
