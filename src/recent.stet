@@ -26,10 +26,9 @@ pub spec fn Recent.is_fresh(self, sent: Sent, now: MonotonicTime) -> Bool {
   @time_of(sent) is some(time) and now - time < 30s
 }
 
-// Whether it still has each command that `before` had from the last 30 seconds, unless that was
-// full.
+// Whether it still has each command that `before` had from the last 30 seconds.
 pub spec fn Recent.keeps_fresh(self, before: Recent, now: MonotonicTime) -> Bool {
-  before.times.size() >= 4096 or every sent: Sent {
+  every sent: Sent {
     if before.is_fresh(sent, now) { @time_of(sent) == before.time_of(sent) }
   }
 }
