@@ -1,9 +1,8 @@
 # Notes
 
 ## Open questions
-1. Is it enough to remember 4,096 commands? Above 136 commands with ids a second, from all callers together, one is forgotten before its 30 seconds are up, and its repeat is carried out again. The alternatives are a larger limit, or a new error that refuses commands while the memory is full.
-2. Should a hot lamp switch to a mix that gives more light for each watt? It dims its brightest mix. At the cool white's own color, that emitter alone would give about a fifth more light.
-3. Should a fade start from the light that a limited lamp really gives? It starts from what was requested, so a lamp that heat holds at 41% shows nothing of the first 59% of a fade from 100% to dark.
+1. Should a hot lamp switch to a mix that gives more light for each watt? It dims its brightest mix. At the cool white's own color, that emitter alone would give about a fifth more light.
+2. Should a fade start from the light that a limited lamp really gives? It starts from what was requested, so a lamp that heat holds at 41% shows nothing of the first 59% of a fade from 100% to dark.
 
 ## Rules that must always hold
 1. An overheating lamp gives up brightness before it changes color.
@@ -13,7 +12,7 @@
 5. A fade ends on exactly the same drive levels as a direct command gives that lamp at that moment.
 6. Interrupting a fade never causes a jump: starting a fade never changes the drive levels at that instant. A command without a fade acts at once on what it names.
 7. Unless the lamp is dark, a command never changes the course of a part that it doesn't name.
-8. A request that's refused changes nothing, and one that's sent again with its id isn't carried out twice while it's remembered.
+8. A request that's refused changes nothing, and a command with an id is never carried out twice within 30 seconds, whatever else has come since.
 9. A lamp is as bright as asked unless it reports a limit, and then it dims its mix only as far as it must.
 10. A command reaches just the chosen lamps, and each report is true of the lamp that it names.
 11. No color, heat or age of one lamp can stop the room's clock.
@@ -32,7 +31,7 @@
 - An unknown field is refused. There's no reply to a datagram that's too long, isn't a JSON object with an `op`, is nested very deeply, or has a name twice.
 - A whole number, such as `kelvin` or `fade_ms`, is refused if it's written with a point or an exponent.
 - 100.64.0.0/10, which carriers and some VPNs use, doesn't count as local, and nor does a global IPv6 address.
-- The 30 seconds for a repeat are real ones, even on a manual clock, and only the latest 4,096 commands are remembered. A repeat's reply shows the room as it is now. A refused command is tried afresh.
+- The 30 seconds for a repeat are real ones, even on a manual clock. A repeat's reply shows the room as it is now. A refused command takes up none of the limit, and is tried afresh.
 - A room holds 150 scenes, whose names have 1 to 64 bytes and are compared exactly. The four that it starts with can be replaced or deleted.
 - Recalling a scene leaves alone the lamps that it wasn't saved from, and reports on every lamp, as `ambient` and `advance` do.
 - An emitter ages only while it's lit, and faster above 60 °C, up to 30,000,000 hours. Heat and age change its strength and never its color, and a lamp knows its own strengths exactly.

@@ -4,13 +4,22 @@ import addr
 import shared_state { Queue, Table, Visitor }
 
 const kept_for = 30s
-const max_kept = 4096
+
+// The most that the remembered datagrams may add up to.
+const max_bytes = 16_777_216
+
+// There's no room to remember a command, so it mustn't be carried out.
+pub data Busy {}
 
 // The whole datagram counts, so a caller that reuses an id for another command is still obeyed.
 pub data Sent { sender: addr.Endpoint, datagram: List<u8> }
 
-// `in_order` has the keys of `times`, oldest first.
-pub type Recent { times: Table<Sent, MonotonicTime> = Table(), in_order: Queue<Sent> = Queue() }
+// `in_order` has the keys of `times`, oldest first, and `bytes` is the length of their datagrams.
+pub type Recent {
+  times: Table<Sent, MonotonicTime> = Table(),
+  in_order: Queue<Sent> = Queue(),
+  bytes: Size = 0,
+}
 
 pub fn Recent.new() -> Recent { Recent {} }
 
@@ -33,39 +42,61 @@ pub spec fn Recent.keeps_fresh(self, before: Recent, now: MonotonicTime) -> Bool
   }
 }
 
-// Remembers a command. Returns false if it's a repeat.
-pub fn Recent.add(edit self, sent: Sent, now: MonotonicTime) -> Bool {
-  claim if (old self).is_fresh(sent, now) { not result }
-  claim if (old self).time_of(sent) is none { result }
-  claim @time_of(sent) == if result { now } else { (old self).time_of(sent) }
+pub spec fn Recent.has_room_for(self, sent: Sent) -> Bool {
+  @bytes + sent.datagram.size <= 16_777_216
+}
+
+// Remembers a command. Returns false if it's a repeat. It refuses a new one rather than forget
+// another early.
+pub fn Recent.add(edit self, sent: Sent, now: MonotonicTime) -> Bool fails Busy {
+  claim if (old self).is_fresh(sent, now) { succeeds and not result }
+  claim if succeeds and (old self).time_of(sent) is none { result }
+  claim if succeeds {
+    @time_of(sent) == if result { now } else { (old self).time_of(sent) }
+  }
+
+  claim if fails { @time_of(sent) is none and not @has_room_for(sent) }
+  claim if succeeds and result { @bytes <= 16_777_216 }
   claim @keeps_fresh(old self, now)
   claim every other: Sent {
     other == sent or @time_of(other) is none or @time_of(other) == (old self).time_of(other)
   }
 
+  @forget_old(now)
+  if @times.has(sent) { return false }
+  if @bytes + sent.datagram.size > max_bytes { fail Busy {} }
+  @times.put(sent, now)
+  @in_order.push_back(sent)
+  @bytes += sent.datagram.size
+  true
+}
+
+// Forgets the commands whose 30 seconds are up.
+pub fn Recent.forget_old(edit self, now: MonotonicTime) {
+  claim @bytes <= old @bytes
+  claim every sent: Sent {
+    @time_of(sent) == (old self).time_of(sent)
+      or (@time_of(sent) is none and not (old self).is_fresh(sent, now))
+  }
+
   while @in_order.first() is some(oldest) and now - @times.at(oldest) >= kept_for {
-    invariant @times.size() <= (old @times).size()
-    invariant every other: Sent {
-      @time_of(other) == (old self).time_of(other)
-        or (@time_of(other) is none and not (old self).is_fresh(other, now))
+    invariant @bytes <= old @bytes
+    invariant every sent: Sent {
+      @time_of(sent) == (old self).time_of(sent)
+        or (@time_of(sent) is none and not (old self).is_fresh(sent, now))
     }
 
     @forget_oldest()
   }
-
-  if @times.has(sent) { return false }
-  if @times.size() >= max_kept { @forget_oldest() }
-  @times.put(sent, now)
-  @in_order.push_back(sent)
-  true
 }
 
 fn Recent.forget_oldest(edit self) {
-  claim @times.size() <= (old @times).size()
+  claim @bytes <= old @bytes
   claim every sent: Sent {
     @time_of(sent) == if (old @in_order).first() == sent { none } else { (old self).time_of(sent) }
   }
 
   oldest = @in_order.pop_front() else panic("there's a command to forget")
   @times.remove(oldest)
+  @bytes -= oldest.datagram.size
 }

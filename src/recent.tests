@@ -10,13 +10,24 @@ test "a command is remembered for 30 seconds" {
   expect recent.add(numbered(1), start + 30s)
 }
 
-test "a flood pushes out only the oldest commands" {
-  now = Clock.monotonic()
+fn padded(id: Int, size: Size) -> Sent {
+  var sent = numbered(id)
+  sent.datagram.grow_to(size, ' ')
+  sent
+}
+
+test "the limit can be reached but not passed, and a command counts for just its 30 seconds" {
+  start = Clock.monotonic()
   var recent = Recent.new()
-  for id in 0..=max_kept { expect recent.add(numbered(id), now) }
-  expect recent.times.size() == max_kept and recent.in_order.size() == max_kept
-  expect not recent.add(numbered(1), now)
-  expect recent.add(numbered(0), now)
+  expect recent.add(padded(1, 100), start)
+  expect recent.add(padded(2, 16_777_216 - 150), start + 10s)
+  expect recent.add(padded(3, 51), start + 10s) fails Busy {}
+  expect recent.add(padded(4, 50), start + 10s)
+  expect not recent.add(padded(1, 100), start + 29s)
+  expect recent.add(padded(5, 1), start + 30s - 1us) fails Busy {}
+  expect recent.add(padded(6, 101), start + 30s) fails Busy {}
+  expect recent.add(padded(3, 51), start + 30s)
+  expect recent.bytes == 16_777_216 - 49
 }
 
 test "repeats take up no room, and old commands give theirs up" {
@@ -29,4 +40,31 @@ test "repeats take up no room, and old commands give theirs up" {
   expect recent.times.size() == 10 and recent.in_order.size() == 10
   expect recent.add(numbered(10), start + 30s)
   expect recent.times.size() == 1 and recent.in_order.size() == 1
+}
+
+// Few ids and sizes, and steps of ten seconds, so that commands often meet each other and the
+// limits.
+type Few = Int where 0 <= it <= 3
+data Arrival { id: Few, tens_of_bytes: Few, tens_of_seconds: Few }
+
+test "repeats and refusals go as in a plain list of all that was carried out" (
+  arrivals: [Arrival],
+) {
+  var now = Clock.monotonic(), done = List<(Sent, MonotonicTime)>()
+
+  // This leaves 60 bytes free.
+  var recent = Recent { bytes: 16_777_216 - 60 }
+  for arrival in arrivals {
+    now += 10s * arrival.tens_of_seconds
+    sent = padded(arrival.id, 10 * arrival.tens_of_bytes)
+    fresh = done.filter(((_, time)) => now - time < 30s).map(((each, _)) => copy each)
+    if fresh.has(sent) {
+      expect not recent.add(sent, now)
+    } else if fresh.sum(each => each.datagram.size) + sent.datagram.size > 60 {
+      expect recent.add(sent, now) fails Busy {}
+    } else {
+      expect recent.add(sent, now)
+      done.push((sent, now))
+    }
+  }
 }

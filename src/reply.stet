@@ -30,7 +30,7 @@ pub proof fn reads_back_as_written(answer: Reply) {
   claim json.try_decode<Reply>(json.encode(answer)) == answer
 }
 
-pub type ProblemCode = bad_request | unknown_lamp | unknown_scene | too_many_scenes
+pub type ProblemCode = bad_request | busy | unknown_lamp | unknown_scene | too_many_scenes
 pub data Problem { code: ProblemCode, message: Text }
 
 pub data LampReport {
@@ -64,6 +64,10 @@ pub fn lamps(room: Room, numbers: [Int]) -> Reply {
 
 pub fn problem(code: ProblemCode, message: Str) -> Reply {
   Reply { ok: false, error: Problem { code, message } }
+}
+
+pub fn busy() -> Reply {
+  problem(:busy, "too many commands with ids have come lately, so send this one again later")
 }
 
 pub fn unknown_lamp(unknown: UnknownLamp) -> Reply {

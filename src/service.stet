@@ -4,7 +4,7 @@ import addr
 import json
 import shared_state { SharedState, Visitor }
 import tasks
-import ./recent { Recent, Sent }
+import ./recent { Busy, Recent, Sent }
 import ./reply { Reply }
 import ./request { Command }
 import ./room { Room, UnknownLamp }
@@ -62,6 +62,7 @@ fn run(id: Int?, command: Command, sent: Sent) -> Reply {
     state.carry_out(id, command, sent, now)
   }) catch refusal {
     match refusal {
+      Busy(_) => reply.busy()
       UnknownLamp(unknown) => reply.unknown_lamp(unknown)
       SceneRefusal(reason) => reply.scene_refused(reason)
     }
@@ -76,16 +77,26 @@ fn State.carry_out(edit self, id: Int?, command: Command, sent: Sent, now: Monot
   claim if fails or is_looking { identical(@room, old @room) }
   claim if id is not none and (old @recent).is_fresh(sent, now) { identical(@room, old @room) }
 
-  // Any other command is carried out, and if it has an id, its repeats will be known.
-  claim if id is none or (old @recent).time_of(sent) is none {
+  // Any other command is carried out unless it's `busy`, and if it has an id, its repeats will be
+  // known.
+  claim if not (Recent.add failed _) and (id is none or (old @recent).time_of(sent) is none) {
     apply.calls.size == 1 and (id is none or is_looking or @recent.time_of(sent) == now)
+  }
+
+  // Only a new command with an id is `busy`, for want of room, and nothing else is tried first.
+  claim if Recent.add failed _ {
+    id is not none
+      and not is_looking
+      and not (old @recent).is_fresh(sent, now)
+      and not @recent.has_room_for(sent)
+      and apply.calls.size + describe.calls.size == 0
   }
 
   claim @recent.keeps_fresh(old @recent, now)
   claim before apply(_, applied) { identical(applied, command) }
 
   // It adds no refusal of its own.
-  claim fails == (apply failed _ or describe failed _)
+  claim fails == (Recent.add failed _ or apply failed _ or describe failed _)
   claim if succeeds { answers(result, command, @room) }
 
   is_repeat = id is not none and not command.is_query() and not @recent.add(sent, now)

@@ -111,7 +111,15 @@ test "the timekeeper leaves a request less than a second to catch up on" {
   }
 }
 
-// Time stands still in these tests unless they sleep, however many datagrams they send.
+// The simulator's own clock creeps on when it's read thousands of times, and these tests need the
+// exact millisecond.
+shared type HeldClock { time: MonotonicTime }
+
+HeldClock is Clock {
+  forward now, monotonic_micros
+  fn monotonic(self) -> MonotonicTime { @time }
+}
+
 fn ask(datagram: Str, caller: u16 = 1) -> Reply {
   sender = addr.Endpoint { address: :v4(1), port: caller }
   json.try_decode<Reply>(respond(sender, datagram) else panic("a request gets a reply"))
@@ -124,15 +132,63 @@ fn requested_brightnesses() -> List<reply.Hundredths> {
 }
 
 test "a late copy isn't carried out again, however busy another caller has been" {
-  with Shared = new(Room.new(2, 1), true) {
+  with Clock = HeldClock { time: Clock.monotonic() }, Shared = new(Room.new(2, 1), true) {
     first = `{"id":1,"op":"set","lamps":[1],"brightness":80}`
     expect ask(first).ok and ask(`{"op":"set","lamps":[1],"brightness":0}`).ok
     for id in 0..20_000 {
       expect ask("\{\"id\":{id},\"op\":\"set\",\"lamps\":[2],\"brightness\":5}", caller: 2).ok
     }
 
-    _ = tasks.sleep(29_999ms)
+    Clock.time += 29_999ms
     expect ask(first).ok
     expect requested_brightnesses() == [0, 5]
+  }
+}
+
+fn longest_command(id: Int) -> Text {
+  "\{\"id\":{id},\"op\":\"set\",\"brightness\":10}".pad_end(4096)
+}
+
+// From id 1, this sends just as much as the room can remember.
+fn fill_memory(first_id: Int = 1) {
+  for id in first_id..=4096 { expect ask(longest_command(id)).ok }
+}
+
+test "with no room to remember a command, it's refused as busy, unless it's malformed" {
+  with Clock = HeldClock { time: Clock.monotonic() }, Shared = new(Room.new(2, 1), true) {
+    fill_memory()
+    refused = ask(`{"id":5000,"op":"set","brightness":70}`)
+    expect not refused.ok and refused.id == 5000 and refused.error?.code == :busy
+    expect ask(`{"id":5001,"op":"set","lamps":[999],"brightness":70}`).error?.code == :busy
+    expect ask(`{"id":5002,"op":"recall_scene","name":"party"}`, caller: 2).error?.code == :busy
+    expect ask(`{"id":5003,"op":"set","brightness":101}`).error?.code == :bad_request
+    expect requested_brightnesses() == [10, 10]
+  }
+}
+
+test "a busy room answers all else, and takes a refused command once another's time is up" {
+  with Clock = HeldClock { time: Clock.monotonic() }, Shared = new(Room.new(2, 1), true) {
+    expect ask(longest_command(1)).ok
+    Clock.time += 1s
+    fill_memory(first_id: 2)
+    late = `{"id":5000,"op":"set","brightness":70}`
+    expect ask(late).error?.code == :busy
+    expect ask(`{"id":5001,"op":"status"}`).ok and ask(`{"id":5002,"op":"list_scenes"}`).ok
+    expect ask(`{"op":"set","brightness":20}`).ok
+    expect ask(`{"op":"advance","ms":60000}`).ok
+
+    Clock.time += 28_999ms
+    expect ask(longest_command(1)).ok and ask(late).error?.code == :busy
+    expect requested_brightnesses() == [20, 20]
+    Clock.time += 1ms
+    expect ask(late).ok
+    expect requested_brightnesses() == [70, 70]
+  }
+}
+
+test "a command that's refused for another reason takes up no room" {
+  with Clock = HeldClock { time: Clock.monotonic() }, Shared = new(Room.new(2, 1), true) {
+    expect ask(`{"id":1,"op":"set","lamps":[3],"brightness":70}`).error?.code == :unknown_lamp
+    fill_memory()
   }
 }

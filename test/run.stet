@@ -5,12 +5,16 @@ import net
 import settings
 import tasks
 
-fn ask(socket: net.Socket, request: Str) -> json.Doc {
+fn exchange(socket: net.Socket, request: Str) -> json.Doc {
   if Udp.write(socket, request) is not :sent { panic("a request couldn't be sent") }
   var bytes = List<u8>()
   received = tasks.limit_waits(30s, () => Udp.receive(socket, edit bytes, 65_507))
   if received is not :ok(_, _) { panic("no reply came") }
-  reply = json.parse(bytes)
+  json.parse(bytes)
+}
+
+fn ask(socket: net.Socket, request: Str) -> json.Doc {
+  reply = exchange(socket, request)
   if not reply.at("ok").bool() { panic("a request was refused") }
   reply
 }
@@ -42,6 +46,21 @@ fn try_longest_scene_list(socket: net.Socket) {
   }
 }
 
+fn longest_command(id: Int) -> Text {
+  "\{\"id\":{id},\"op\":\"set\",\"lamps\":[1],\"brightness\":10}".pad_end(4096)
+}
+
+// These are the first commands with ids, and they come to exactly what the room can remember.
+fn try_full_memory(socket: net.Socket) {
+  for id in 1..=4096 { _ = ask(socket, longest_command(id)) }
+  refused = exchange(socket, `{"id":5000,"op":"set","brightness":70}`)
+  if refused.at("error").at("code").text() != "busy" { panic("a full room wasn't busy") }
+
+  _ = ask(socket, `{"op":"set","brightness":20}`)
+  repeated = ask(socket, longest_command(1)).at("lamps").item(0)
+  if repeated.at("requested").at("brightness").float() != 20.0 { panic("a repeat was carried out") }
+}
+
 fn main() {
   program = Env.get("PROGRAM") else panic("PROGRAM isn't set")
   port = settings.port("PORT") else panic("PORT isn't set")
@@ -53,5 +72,6 @@ fn main() {
   :ok(socket) = Udp.connect("127.0.0.1", port) else panic("there's no socket to call from")
   try_largest_room(socket)
   try_longest_scene_list(socket)
+  try_full_memory(socket)
   if exec.stop(server, :term, 10s) is not :exited(0) { panic("the server didn't stop cleanly") }
 }
