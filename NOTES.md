@@ -1,9 +1,5 @@
 # Notes
 
-## Open questions
-1. Should a hot lamp switch to a mix that gives more light for each watt? It dims its brightest mix. At the cool white's own color, that emitter alone would give about a fifth more light.
-2. Should a fade start from the light that a limited lamp really gives? It starts from what was requested, so a lamp that heat holds at 41% shows nothing of the first 59% of a fade from 100% to dark.
-
 ## Rules that must always hold
 1. An overheating lamp gives up brightness before it changes color.
 2. A lamp holds its color as it warms up and ages, whatever its emitters' strengths.
@@ -22,7 +18,7 @@
 
 ## Other rules
 - A left-out part that's already exactly at its target has no fade left. One that only reads as its target goes on. A named part takes the whole `fade_ms`, even if it has nowhere to go, so the report has `fade` for that long.
-- The color fades in a straight line in xy, and the brightness in another, between values as they were requested. So the light lingers while the fade is beyond what the lamp can give.
+- The color fades in a straight line in xy, and the brightness in another, between values as they were requested, even when a lamp is limited, so that lamps stay in step. The light lingers while the fade is beyond what the lamp can give.
 - A fade's `reached` moves to a digit only once the fade has really got there, in either direction, and the light follows `reached`. So a restated fade may read 49.99 at its halfway point, and a lamp that's fading out is lit until the end.
 - A `set` or a recall that finds a lamp dark, which is when its brightness reads 0.00, puts its color at the target at once, even if it only restates that color's fade. Until then, a color fade goes on in the dark.
 - A hot lamp dims its brightest mix. It doesn't switch to another that would give more light for the same watts.

@@ -18,8 +18,13 @@ pub data Sent { sender: addr.Endpoint, datagram: List<u8> }
 pub type Recent {
   times: Table<Sent, MonotonicTime> = Table(),
   in_order: Queue<Sent> = Queue(),
-  bytes: Size = 0,
+  pub readonly bytes: Size = 0,
+  kept: ProofOnly<List<Sent>> = proof_only([]),
 }
+  // The count is of just the commands that are remembered, once each.
+  claim @bytes == @kept.sum(sent => sent.datagram.size)
+  claim every sent: Sent { @kept.count(each => each == sent) == Int(@times.has(sent)) }
+  claim @bytes <= 16_777_216
 
 pub fn Recent.new() -> Recent { Recent {} }
 
@@ -56,7 +61,6 @@ pub fn Recent.add(edit self, sent: Sent, now: MonotonicTime) -> Bool fails Busy 
   }
 
   claim if fails { @time_of(sent) is none and not @has_room_for(sent) }
-  claim if succeeds and result { @bytes <= 16_777_216 }
   claim @keeps_fresh(old self, now)
   claim every other: Sent {
     other == sent or @time_of(other) is none or @time_of(other) == (old self).time_of(other)
@@ -68,19 +72,18 @@ pub fn Recent.add(edit self, sent: Sent, now: MonotonicTime) -> Bool fails Busy 
   @times.put(sent, now)
   @in_order.push_back(sent)
   @bytes += sent.datagram.size
+  @kept = proof_only(@kept + [sent])
   true
 }
 
 // Forgets the commands whose 30 seconds are up.
 pub fn Recent.forget_old(edit self, now: MonotonicTime) {
-  claim @bytes <= old @bytes
   claim every sent: Sent {
     @time_of(sent) == (old self).time_of(sent)
       or (@time_of(sent) is none and not (old self).is_fresh(sent, now))
   }
 
   while @in_order.first() is some(oldest) and now - @times.at(oldest) >= kept_for {
-    invariant @bytes <= old @bytes
     invariant every sent: Sent {
       @time_of(sent) == (old self).time_of(sent)
         or (@time_of(sent) is none and not (old self).is_fresh(sent, now))
@@ -91,7 +94,7 @@ pub fn Recent.forget_old(edit self, now: MonotonicTime) {
 }
 
 fn Recent.forget_oldest(edit self) {
-  claim @bytes <= old @bytes
+  proved require @in_order.first() is some(oldest) and @times.has(oldest)
   claim every sent: Sent {
     @time_of(sent) == if (old @in_order).first() == sent { none } else { (old self).time_of(sent) }
   }
@@ -99,4 +102,5 @@ fn Recent.forget_oldest(edit self) {
   oldest = @in_order.pop_front() else panic("there's a command to forget")
   @times.remove(oldest)
   @bytes -= oldest.datagram.size
+  @kept = proof_only(@kept.without(@kept.find(oldest) else 0))
 }

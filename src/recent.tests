@@ -52,7 +52,7 @@ test "repeats and refusals go as in a plain list of all that was carried out" (
 ) {
   var now = Clock.monotonic(), done = List<(Sent, MonotonicTime)>()
 
-  // This leaves 60 bytes free.
+  // It acts as if all but 60 bytes were taken for good, so that short datagrams reach the limit.
   var recent = Recent { bytes: 16_777_216 - 60 }
   for arrival in arrivals {
     now += 10s * arrival.tens_of_seconds

@@ -26,10 +26,15 @@ fn State.visit_tables(edit self, edit visitor: Visitor) {
 }
 
 // Runs until it's canceled. Without it, the first request after a quiet night would have to wait
-// while the whole night was simulated.
+// while the whole night was simulated. It forgets old commands too, since a refusal drops its
+// draft, and each one would otherwise have to forget them all again.
 pub fn keep_time() {
   while tasks.sleep(1s) is :woke {
-    shared_state.change(Shared, (state, _) => state.catch_up(Clock.monotonic()))
+    shared_state.change(Shared, (state, _) => {
+      now = Clock.monotonic()
+      state.catch_up(now)
+      state.recent.forget_old(now)
+    })
   }
 }
 

@@ -192,3 +192,14 @@ test "a command that's refused for another reason takes up no room" {
     fill_memory()
   }
 }
+
+test "the timekeeper forgets old commands while nobody is calling, and only those" {
+  with Shared = new(Room.new(1, 1), true) {
+    datagram = `{"id":1,"op":"advance","ms":1}`
+    expect ask(datagram).time_ms == 1
+    _ = tasks.within(29_500ms, keep_time)
+    expect ask(datagram).time_ms == 1
+    _ = tasks.within(1500ms, keep_time)
+    expect shared_state.read(Shared, state => state.recent.bytes) == 0
+  }
+}
