@@ -84,11 +84,6 @@ pub fn Recent.forget_old(edit self, now: MonotonicTime) {
   }
 
   while @in_order.first() is some(oldest) and now - @times.at(oldest) >= kept_for {
-    invariant every sent: Sent {
-      @time_of(sent) == (old self).time_of(sent)
-        or (@time_of(sent) is none and not (old self).is_fresh(sent, now))
-    }
-
     @forget_oldest()
   }
 }

@@ -126,19 +126,16 @@ proof fn errors_add(
   claim is_near_line(next, whole, later, duration, count + 1)
 
   (before, added) = (left * duration - whole * remaining, next * remaining - left * later)
-  error = next * duration - whole * later
-  prove error * remaining == added * duration + before * later
+
+  // The new error is what this command added, plus the old one shrunk by `later / remaining`.
+  prove (next * duration - whole * later) * remaining == added * duration + before * later
   prove (added * duration).abs() <= remaining * duration
   bounds_multiply(before, count * duration, later, remaining)
-  prove (error * remaining).abs() <= (count + 1) * duration * remaining
 }
 
 proof fn bounds_multiply(a: Int, max_a: Int, b: Int, max_b: Int) {
   require a.abs() <= max_a, 0 <= b <= max_b
   claim (a * b).abs() <= max_a * max_b
-
-  prove -max_a * b <= a * b <= max_a * b
-  prove max_a * b <= max_a * max_b
 }
 
 proof fn is_within_a_part(course: Course<Position>) {
@@ -157,13 +154,11 @@ proof fn both_near_line(a: Int, b: Int, whole: Int, remaining: Int, duration: In
   require is_near_line(a, whole, remaining, duration, count)
   require is_near_line(b, whole, remaining, duration, 1)
   claim (a - b).abs() <= count + 1
-
-  prove -(count + 1) * duration <= (a - b) * duration <= (count + 1) * duration
 }
 
 proof fn follows_at_first(first: Course<Position>) {
   require first.remaining_ms == first.duration_ms
-  claim follows(first, first, 0) by { unfold follows(first, first, 0) }
+  claim follows(first, first, 0)
 }
 
 spec fn restarted(course: Course<Position>, wait_ms: Int) -> Course<Position> {
@@ -183,13 +178,9 @@ proof fn follows_on(
   require count >= 0
   claim if follows(restated, first, count) {
     follows(restarted(restated, wait_ms), waited(first, wait_ms), count + 1)
-  } by {
-    unfold follows(restated, first, count)
-    unfold follows(restarted(restated, wait_ms), waited(first, wait_ms), count + 1)
   }
 
   if follows(restated, first, count) and wait_ms < first.remaining_ms {
-    unfold follows(restated, first, count)
     end = first.target.in_parts()
     is_within_a_part(restarted(restated, wait_ms))
     errors_add(
@@ -208,14 +199,10 @@ proof fn reads_alike(restated: Course<Position>, first: Course<Position>, count:
   require 0 <= count <= 864_000
   claim if follows(restated, first, count) {
     (now(restated).reading - now(first).reading).abs() <= 1
-  } by {
-    unfold follows(restated, first, count)
   }
 
   if follows(restated, first, count) and first.remaining_ms > 0 {
-    unfold follows(restated, first, count)
     end = first.target.in_parts()
-    is_within_a_part(first)
     both_near_line(
       now(restated).in_parts() - end,
       now(first).in_parts() - end,
