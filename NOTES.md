@@ -1,6 +1,8 @@
 # Notes
 
 ## Rules that must always hold
+Those of rules 1 to 14 that are about light or fades hold for every lamp that has power.
+
 1. An overheating lamp gives up brightness before it changes color.
 2. A lamp holds its color as it warms up and ages, whatever its emitters' strengths.
 3. A lamp never heats itself past 90 °C.
@@ -15,6 +17,11 @@
 12. The color that stands in for an unreachable one is the nearest, so it moves smoothly in a fade.
 13. Only a caller on the local network reaches the room, or is sent anything.
 14. Restating a fade, up to ten times a second, doesn't change its pace or its path.
+15. An offline lamp gives no light and draws no power, and no command that it missed has any effect on it, then or later.
+16. Switching a lamp's power never itself changes its temperature, its age, its startup, a scene or any other lamp.
+17. A startup's fade ends on exactly the drive levels of a direct command, and interrupting it with another fade causes no jump.
+18. Someone at the wall can always get light: a lamp whose power returns at most 5,000 ms of the room's time after it last returned uses the factory's startup.
+19. A scene is never saved from an offline lamp.
 
 ## Other rules
 - A left-out part that's already exactly at its target has no fade left. One that only reads as its target goes on. A named part takes the whole `fade_ms`, even if it has nowhere to go, so the report has `fade` for that long.
@@ -30,4 +37,7 @@
 - The 30 seconds for a repeat are real ones, even on a manual clock. A repeat's reply shows the room as it is now. A refused command takes up none of the limit, and is tried afresh.
 - A room holds 150 scenes, whose names have 1 to 64 bytes and are compared exactly. The four that it starts with can be replaced or deleted.
 - Recalling a scene leaves alone the lamps that it wasn't saved from, and reports on every lamp, as `ambient` and `advance` do.
+- Restoring the power of a lamp that has it isn't a return, so it doesn't count toward the 5,000 ms.
+- Once a quick return has used the factory's startup, that's what the lamp has `requested`, so it's what "as before" means at the next cut.
+- A startup names both parts, so its color is there at once, and the report has `fade` for the whole `fade_ms`, even at brightness 0.
 - An emitter ages only while it's lit, and faster above 60 °C, up to 30,000,000 hours. Heat and age change its strength and never its color, and a lamp knows its own strengths exactly.
