@@ -9,6 +9,7 @@ import ./fade { Fade, FadeMs }
 import ./gamut
 import ./heat { Ambient, Housing, Temperature }
 import ./setting { Change, Setting, full_brightness }
+import ./startup
 import ./wear { Age, Hours, Wear }
 
 pub type Lamp {
@@ -16,6 +17,7 @@ pub type Lamp {
   wear: [Wear; 5] = [Wear.after(0); 5],
   housing: Housing = Housing.new(),
   pub readonly fade: Fade = Fade.at_rest(setting.initial),
+  pub readonly has_power: Bool = true,
 }
 
 // What a lamp is actually producing. `brightness` is on the scale of a Setting's.
@@ -32,16 +34,18 @@ pub fn Lamp.new(edit rng: random.Rng) -> Lamp {
   Lamp { grades: emitter.tabulate(_ => emitter.random_grade(edit rng)) }
 }
 
+// Without power, this stays as it was when the power went.
 pub fn Lamp.requested(self) -> Setting { @fade.target() }
 
 pub fn Lamp.request(edit self, change: Change, fade_ms: FadeMs) {
   claim never panics
-  claim @requested() == (old self).requested().changed_by(change)
+  claim if old @has_power { @requested() == (old self).requested().changed_by(change) }
 
   // Starting a fade never causes a jump, even in the middle of another.
   claim fade_ms == 0 or @light().drive == (old self).light().drive
-  claim @has_obeyed(old self, change, fade_ms)
+  claim if old @has_power { @has_obeyed(old self, change, fade_ms) } else { self == old self }
 
+  if not @has_power { return }
   @fade.redirect(change, fade_ms)
 }
 
@@ -61,6 +65,24 @@ pub spec fn Lamp.has_obeyed(self, before: Lamp, change: Change, fade_ms: FadeMs)
 // Whether each part that `change` names has ended a fade to just that value.
 pub spec fn Lamp.has_reached(self, change: Change) -> Bool {
   @fade.arrives_in(change, 0) and @requested().changed_by(change) == @requested()
+}
+
+pub fn Lamp.switch_power(edit self, on: Bool) {
+  if on == @has_power { return }
+  if on { @restore_power() } else { @cut_power() }
+}
+
+fn Lamp.cut_power(edit self) {
+  @has_power = false
+  @fade = Fade.at_rest(@requested())
+}
+
+fn Lamp.restore_power(edit self) {
+  used = startup.factory
+  wanted = used.target(@requested())
+  @has_power = true
+  @fade = Fade.at_rest(Setting { ..wanted, brightness: 0 })
+  @fade.redirect(wanted.as_change(), used.fade_ms)
 }
 
 pub fn Lamp.advance_fade(edit self, ms: Size) {
@@ -100,7 +122,7 @@ pub fn Lamp.tick(edit self, ambient: Ambient) {
 }
 
 pub fn Lamp.light(self) -> Light {
-  spec reached = @fade.current()
+  spec reached = @aim()
   spec rating = dimmer.rated_millilumens(reached.color)
   claim never panics
   claim if not gamut.is_reachable(@requested().color) { result.is_approximated }
@@ -140,7 +162,7 @@ pub fn Lamp.light(self) -> Light {
       and balance.is_brightest(result.drive, gamut.nearest(reached.color), @strengths())
   }
 
-  aim = @fade.current()
+  aim = @aim()
   solution = @solve()
   made = solution.drive.color(@strengths())
   millilumens = solution.drive.millilumens(@strengths())
@@ -158,8 +180,15 @@ pub fn Lamp.light(self) -> Light {
   }
 }
 
+// The setting that the lamp should be giving now.
+fn Lamp.aim(self) -> Setting {
+  claim if @has_power { result == @fade.current() } else { result.brightness == 0 }
+
+  if @has_power { @fade.current() } else { Setting { ..@requested(), brightness: 0 } }
+}
+
 // No drive levels are stored, so they can't depend on how the lamp came to its setting.
-fn Lamp.solve(self) -> Solution { dimmer.solve(@fade.current(), @strengths(), @temperature()) }
+fn Lamp.solve(self) -> Solution { dimmer.solve(@aim(), @strengths(), @temperature()) }
 
 fn Lamp.strengths(self) -> Strengths {
   emitter.tabulate(each => each.strength(@grades[Int(each)], @temperature(), @age_hours(each)))

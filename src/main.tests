@@ -1,12 +1,13 @@
 // These tests run the real main on a simulated network and clock.
 import json
 import server/scenarios { checkpoint, send_sigterm, udp_connect_to, write_bytes }
+import ./helpers { OnlineReport, online_reports }
 import ./reply { FadeReport, Hundredths, LampReport, Reply, SettingReport, Xy }
 
 with scenarios
 
-fn with_room(flags: List<Text> = ["--manual-clock"], scenario: fn()) {
-  var settings: List<Text> = ["--listen", "127.0.0.1:8090", "--lamps", "3"]
+fn with_room(flags: List<Text> = ["--manual-clock"], lamp_count: Int = 3, scenario: fn()) {
+  var settings: List<Text> = ["--listen", "127.0.0.1:8090", "--lamps", "{lamp_count}"]
   settings.extend(flags)
   scenarios.run(main, settings: settings.map(word => word[..]), () => {
     udp_connect_to("app", 8090)
@@ -23,9 +24,7 @@ fn ask(datagram: Str, caller: Str = "app") -> Reply {
   json.try_decode<Reply>(send(datagram, caller)) else panic("a request gets a reply")
 }
 
-fn reports(datagram: Str) -> List<LampReport> {
-  ask(datagram).lamps else panic("the reply reports on lamps")
-}
+fn reports(datagram: Str) -> List<OnlineReport> { online_reports(ask(datagram)) }
 
 test "a new room's lamps are off" {
   with_room(() => {
@@ -165,7 +164,7 @@ test "a color can be given in kelvins or as sRGB" {
 }
 
 // Returns the first lamp's report.
-fn advance(ms: Int) -> LampReport { reports("\{\"op\":\"advance\",\"ms\":{ms}}")[0] }
+fn advance(ms: Int) -> OnlineReport { reports("\{\"op\":\"advance\",\"ms\":{ms}}")[0] }
 
 test "a fade ends on the drive levels of a direct command" {
   with_room(() => {
@@ -190,7 +189,7 @@ test "an interrupted fade turns around where it was" {
 }
 
 // Returns the first lamp's report. `fields` are the command's, apart from its `op`.
-fn set(fields: Str) -> LampReport { reports("\{\"op\":\"set\",{fields}}")[0] }
+fn set(fields: Str) -> OnlineReport { reports("\{\"op\":\"set\",{fields}}")[0] }
 
 fn fade_at(xy: Xy, brightness: Hundredths, remaining_ms: Int) -> FadeReport {
   FadeReport { reached: SettingReport { xy, brightness }, remaining_ms }
@@ -212,7 +211,7 @@ test "a new color leaves a wake-up fade rising" {
 }
 
 // Returns the reports from just before and just after the color's fade starts.
-fn start_color_fade_while_rising() -> (LampReport, LampReport) {
+fn start_color_fade_while_rising() -> (OnlineReport, OnlineReport) {
   _ = set(`"color":{"xy":[0.5,0.4]},"brightness":100,"fade_ms":100000`)
   (advance(10_000), set(`"color":{"xy":[0.4,0.38]},"fade_ms":2000`))
 }
@@ -247,7 +246,7 @@ test "a new color doesn't switch off a lamp that's fading out" {
 }
 
 // Returns the report from two seconds into a color fade of ten.
-fn partway_through_color_fade() -> LampReport {
+fn partway_through_color_fade() -> OnlineReport {
   _ = set(`"color":{"xy":[0.5,0.4]},"brightness":50`)
   _ = set(`"color":{"xy":[0.3,0.3]},"fade_ms":10000`)
   advance(2000)
@@ -492,8 +491,8 @@ fn expect_as_modeled(actions: [Action]) {
 
       status = ask(`{"op":"status"}`)
       expect status.time_ms == model.time_ms
-      expect status.lamps is some(lamps)
-        and lamps.map(report => report.requested.brightness.units / 100) == model.percents
+      expect online_reports(status).map(report => report.requested.brightness.units / 100)
+        == model.percents
     }
   })
 }
@@ -524,7 +523,7 @@ test "a brightness and a temperature are rounded to the nearest hundredth" {
 }
 
 // Where a lamp's fade has got to.
-fn reached(report: LampReport) -> SettingReport { report.fade?.reached else report.requested }
+fn reached(report: OnlineReport) -> SettingReport { report.fade?.reached else report.requested }
 
 fn is_near(brightness: Hundredths, expected: Hundredths) -> Bool {
   (brightness - expected).abs() <= 0.02
@@ -532,7 +531,7 @@ fn is_near(brightness: Hundredths, expected: Hundredths) -> Bool {
 
 // Plays an app that restates a fade after each step, from when `from_ms` is left until `to_ms` is.
 // Returns the first lamp's last report.
-fn restate(fields: Str, from_ms: Int, to_ms: Int, step_ms: Int = 100) -> LampReport {
+fn restate(fields: Str, from_ms: Int, to_ms: Int, step_ms: Int = 100) -> OnlineReport {
   for passed_ms in step_ms..=from_ms - to_ms by step_ms {
     _ = send("\{\"op\":\"advance\",\"ms\":{step_ms}}")
     _ = send("\{\"op\":\"set\",\"lamps\":[1],{fields},\"fade_ms\":{from_ms - passed_ms}}")
@@ -582,5 +581,80 @@ test "a fade that's sent again with the same fade_ms covers its share of what's 
     }
 
     expect is_near(reached(advance(0)).brightness, 39.35)
+  })
+}
+
+fn status_of(number: Int) -> OnlineReport {
+  reports("\{\"op\":\"status\",\"lamps\":[{number}]}")[0]
+}
+
+fn power(number: Int, on: Bool) -> Text { "\{\"op\":\"power\",\"on\":{on},\"lamps\":[{number}]}" }
+
+// These return the lamp's report.
+fn cut(number: Int) -> LampReport { any_reports(power(number, false))[0] }
+fn restore(number: Int) -> OnlineReport { reports(power(number, true))[0] }
+
+// Unlike `reports`, this allows for offline lamps.
+fn any_reports(datagram: Str) -> List<LampReport> {
+  ask(datagram).lamps else panic("the reply reports on lamps")
+}
+
+const factory_light: SettingReport = SettingReport { xy: (0.46, 0.411), brightness: 100 }
+
+test "an offline lamp reports only its number, its temperature and its age" {
+  with_room(lamp_count: 6, () => {
+    expect send(`{"op":"power","on":false,"lamps":[2]}`)
+      == `{"ok":true,"time_ms":0,"ambient_celsius":25.00,"lamps":[{"lamp":2,"offline":true,`
+        + `"celsius":25.00,"age_hours":{"red":0,"green":0,"blue":0,"warm_white":0,"cool_white":0}}]}`
+  })
+}
+
+test "an offline lamp misses a scene, and a repeat of it once the power is back" {
+  with_room(lamp_count: 6, () => {
+    offline = cut(2)
+    recalled = any_reports(`{"id":7,"op":"recall_scene","name":"reading"}`)
+    expect recalled[1] == offline
+    restored = any_reports(`{"op":"power","on":true}`)
+    expect restored[1].requested == factory_light and restored[1].fade is none
+    for index in [0, 2, 3, 4, 5] {
+      expect recalled[index].requested == SettingReport { xy: (0.3804, 0.3766), brightness: 70 }
+      expect restored[index] == recalled[index]
+    }
+
+    expect reports(`{"id":7,"op":"recall_scene","name":"reading"}`)[1].actual.brightness == 100
+    expect reports(`{"id":8,"op":"recall_scene","name":"reading"}`)[1].actual.brightness == 70
+  })
+}
+
+test "a set that every lamp misses is ok, and isn't kept for later" {
+  with_room(() => {
+    offline = any_reports(`{"op":"power","on":false}`)
+    missed = ask(`{"op":"set","brightness":5,"fade_ms":1000}`)
+    expect missed.ok and missed.lamps == offline
+    restored = restore(1)
+    expect restored.requested == factory_light and restored.fade is none
+  })
+}
+
+test "a power command that's refused or repeated cuts nothing" {
+  with_room(lamp_count: 6, () => {
+    before = reports(`{"op":"status"}`)
+    for bad in [
+      `{"op":"power"}`,
+      `{"op":"power","on":0}`,
+      `{"op":"power","on":null}`,
+      `{"op":"power","on":"false"}`,
+      `{"op":"power","on":false,"fade_ms":100}`,
+    ] {
+      expect ask(bad).error?.code == :bad_request
+    }
+
+    expect ask(`{"op":"power","on":false,"lamps":[1,7]}`).error?.code == :unknown_lamp
+    expect status_of(1) == before[0]
+
+    expect ask(`{"id":1,"op":"power","on":false}`).ok
+    restored = reports(`{"op":"power","on":true}`)
+    expect restored.map(report => report.actual.brightness) == [100, 100, 100, 100, 100, 100]
+    expect reports(`{"id":1,"op":"power","on":false}`) == restored
   })
 }

@@ -33,15 +33,18 @@ pub proof fn reads_back_as_written(answer: Reply) {
 pub type ProblemCode = bad_request | busy | unknown_lamp | unknown_scene | too_many_scenes
 pub data Problem { code: ProblemCode, message: Text }
 
+// Only a lamp without power has `offline`, and it has no other optional field. These aren't two
+// cases of a variant, since JSON would need a tag to tell them apart.
 pub data LampReport {
   lamp: Int,
-  requested: SettingReport,
-  fade: FadeReport?,
-  actual: LightReport,
-  approximated: Bool,
-  limited_by: Limit?,
-  drive: ByEmitter,
-  watts: Thousandths,
+  offline: Bool? = none,
+  requested: SettingReport? = none,
+  fade: FadeReport? = none,
+  actual: LightReport? = none,
+  approximated: Bool? = none,
+  limited_by: Limit? = none,
+  drive: ByEmitter? = none,
+  watts: Thousandths? = none,
   celsius: Hundredths,
   age_hours: ByEmitter,
 }
@@ -85,6 +88,12 @@ fn lamp_report(number: Int, lamp: Lamp) -> LampReport {
   claim never panics
   claim result.lamp == number and result.tells_of(lamp)
 
+  celsius = Hundredths.units(lamp.temperature())
+  age_hours = by_emitter(each => lamp.age_hours(each))
+  if not lamp.has_power {
+    return LampReport { lamp: number, offline: true, celsius, age_hours }
+  }
+
   light = lamp.light()
   LampReport {
     lamp: number,
@@ -95,8 +104,8 @@ fn lamp_report(number: Int, lamp: Lamp) -> LampReport {
     limited_by: light.limit,
     drive: by_emitter(each => light.drive.level(each)),
     watts: Thousandths.units(light.drive.milliwatts()),
-    celsius: Hundredths.units(lamp.temperature()),
-    age_hours: by_emitter(each => lamp.age_hours(each)),
+    celsius,
+    age_hours,
   }
 }
 
@@ -143,16 +152,26 @@ pub spec fn Reply.tells_of(self, room: Room) -> Bool {
 pub spec fn LampReport.tells_of(self, lamp: Lamp) -> Bool {
   opaque
 
+  @celsius.units == lamp.temperature()
+    and Emitter.all.all(each => @age_hours.at(each) == lamp.age_hours(each))
+    and if lamp.has_power { @tells_of_online(lamp) } else { @is_just_offline() }
+}
+
+spec fn LampReport.is_just_offline(self) -> Bool {
+  self == LampReport { lamp: @lamp, offline: true, celsius: @celsius, age_hours: @age_hours }
+}
+
+spec fn LampReport.tells_of_online(self, lamp: Lamp) -> Bool {
   light = lamp.light()
-  @requested.tells_of(lamp.requested())
+  @offline is none
+    and (@requested is some(requested) and requested.tells_of(lamp.requested()))
     and tells_of_fade(@fade, lamp.fade)
-    and @actual.tells_of(light)
+    and (@actual is some(actual) and actual.tells_of(light))
     and @approximated == light.is_approximated
     and @limited_by == light.limit
-    and Emitter.all.all(each => @drive.at(each) == light.drive.level(each))
-    and @watts.units == light.drive.milliwatts()
-    and @celsius.units == lamp.temperature()
-    and Emitter.all.all(each => @age_hours.at(each) == lamp.age_hours(each))
+    and @drive is some(levels)
+    and Emitter.all.all(each => levels.at(each) == light.drive.level(each))
+    and @watts?.units == light.drive.milliwatts()
 }
 
 spec fn tells_of_fade(report: FadeReport?, fade: Fade) -> Bool {

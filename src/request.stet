@@ -23,6 +23,7 @@ pub type Command =
   | advance(Advance)
   | ambient(SetAmbient)
   | age(SetAge)
+  | power(SwitchPower)
 
 pub Command is Json { tag = :member("op") }
 
@@ -34,6 +35,7 @@ pub spec fn Command.reported_lamps(self) -> List<Int>? {
     :status(selection) => selection.lamps
     :set(light) => light.lamps
     :age(age) => age.lamps
+    :power(power) => power.lamps
     else => none
   }
 }
@@ -52,6 +54,7 @@ pub data RecallScene { name: SceneName, fade_ms: FadeMs = 0 }
 pub data DeleteScene { name: SceneName }
 pub data SetAmbient { celsius: Celsius }
 pub data SetAge { lamps: List<Int>?, hours: Hours }
+pub data SwitchPower { lamps: List<Int>?, on: Bool }
 pub data Advance { ms: AdvanceMs }
 
 // Other callers wait while the time is simulated, so one request can skip ten minutes at most.

@@ -86,10 +86,10 @@ pub fn Room.set(edit self, choice: List<Int>?, change: Change, fade_ms: FadeMs) 
   claim if fails { identical(self, old self) }
   claim @differs_only_in_lamps(old self)
 
-  // It reaches just the chosen lamps.
+  // It reaches just the chosen lamps that have power.
   claim if succeeds {
     every index, before in old @lamps {
-      if is_chosen(choice, index + 1) {
+      if before.has_power and is_chosen(choice, index + 1) {
         @lamps[index].has_obeyed(before, change, fade_ms)
       } else {
         @lamps[index] == before
@@ -106,7 +106,7 @@ pub fn Room.set(edit self, choice: List<Int>?, change: Change, fade_ms: FadeMs) 
   numbers = @select(choice)
   for at, number in numbers {
     invariant every index, before in old @lamps {
-      if numbers[..at].has(index + 1) {
+      if before.has_power and numbers[..at].has(index + 1) {
         @lamps[index].has_obeyed(before, change, fade_ms)
       } else {
         @lamps[index] == before
@@ -144,10 +144,10 @@ pub fn Room.recall_scene(edit self, name: Str, fade_ms: FadeMs) {
   claim if fails { identical(self, old self) }
   claim @differs_only_in_lamps(old self)
 
-  // It reaches just the lamps that the scene was saved from.
+  // It reaches just the lamps that the scene was saved from, and that have power.
   claim if saved is some(scene) {
     every index, before in old @lamps {
-      if scene.get(index + 1) is some(wanted) {
+      if before.has_power and scene.get(index + 1) is some(wanted) {
         @lamps[index].has_obeyed(before, wanted.as_change(), fade_ms)
       } else {
         @lamps[index] == before
@@ -160,7 +160,7 @@ pub fn Room.recall_scene(edit self, name: Str, fade_ms: FadeMs) {
   scene = @scenes.get(name)
   for number, wanted in scene {
     invariant every index, before in old @lamps {
-      if not _rest.has(index + 1) and scene.get(index + 1) is some(done) {
+      if before.has_power and not _rest.has(index + 1) and scene.get(index + 1) is some(done) {
         @lamps[index].has_obeyed(before, done.as_change(), fade_ms)
       } else {
         @lamps[index] == before
@@ -199,6 +199,10 @@ pub fn Room.set_age(edit self, choice: List<Int>?, hours: Hours) {
 
     @lamps[number - 1].set_age(hours)
   }
+}
+
+pub fn Room.switch_power(edit self, choice: List<Int>?, on: Bool) {
+  for number in @select(choice) { @lamps[number - 1].switch_power(on) }
 }
 
 // Ticks fall at fixed times, so how often callers look at the room makes no difference to it.

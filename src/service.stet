@@ -122,7 +122,7 @@ fn apply(edit room: Room, command: Command) {
 
   // A command is refused only for a lamp or a scene that isn't there, or a scene too many.
   claim succeeds == match command {
-    :set(_) | :age(_) => (old room).has_all(command.reported_lamps())
+    :set(_) | :age(_) | :power(_) => (old room).has_all(command.reported_lamps())
     :save_scene(scene) => (old room).has_all(scene.lamps) and (old room).scenes.can_save(scene.name)
     :recall_scene(scene) => (old room).scenes.find(scene.name) is not none
     :delete_scene(scene) => (old room).scenes.find(scene.name) is not none
@@ -136,6 +136,7 @@ fn apply(edit room: Room, command: Command) {
     :recall_scene(scene) => Room.recall_scene(name: scene.name, fade_ms: scene.fade_ms) called
     :save_scene(scene) => Room.save_scene(name: scene.name, choice: scene.lamps) called
     :age(age) => Room.set_age(choice: age.lamps, hours: age.hours) called
+    :power(power) => Room.switch_power(choice: power.lamps, on: power.on) called
     :delete_scene(scene) => room.scenes.find(scene.name) is none
     :advance(span) => Room.advance(ms: span.ms) called
     :ambient(air) => room.ambient == air.ambient()
@@ -153,6 +154,7 @@ fn apply(edit room: Room, command: Command) {
 
   claim Room.set.calls.size + Room.recall_scene.calls.size + Room.set_age.calls.size
     == if command is :set(_) | :recall_scene(_) | :age(_) { 1 } else { 0 }
+  claim Room.switch_power.calls.size == if command is :power(_) { 1 } else { 0 }
 
   // Starting a fade never causes a jump.
   claim if command is :set(light) and light.fade_ms > 0 { room.has_drives_of(old room) }
@@ -167,6 +169,7 @@ fn apply(edit room: Room, command: Command) {
     :advance(span) => room.advance(span.ms)
     :ambient(air) => room.ambient = air.ambient()
     :age(age) => room.set_age(age.lamps, age.hours)
+    :power(power) => room.switch_power(power.lamps, power.on)
   }
 }
 
@@ -179,6 +182,7 @@ fn describe(room: Room, command: Command) -> Reply {
     :status(selection) => reply.lamps(room, room.select(selection.lamps))
     :set(light) => reply.lamps(room, room.select(light.lamps))
     :age(age) => reply.lamps(room, room.select(age.lamps))
+    :power(power) => reply.lamps(room, room.select(power.lamps))
     :list_scenes | :save_scene(_) | :delete_scene(_) => Reply { scenes: room.scenes.names() }
     :recall_scene(_) | :advance(_) | :ambient(_) => reply.lamps(room, room.select(none))
   }

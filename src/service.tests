@@ -1,5 +1,6 @@
 import ./dimmer
-import ./reply { LampReport, SettingReport }
+import ./helpers { OnlineReport, online_reports }
+import ./reply { SettingReport }
 import ./request { ColorChoice, SetLight }
 
 test "frequent requests don't slow the room's clock" {
@@ -27,8 +28,12 @@ test "what callers are told keeps the rules, whatever they ask for" (
     before = played.lamp(1).light().drive
     apply(edit played, command) catch _ { continue }
     if starts_fade(command) { expect played.lamp(1).light().drive == before }
+    if not played.lamp(1).has_power {
+      expect played.lamp(1).light().drive.levels == [0; 5] and played.lamp(1).temperature() < 9000
+      continue
+    }
 
-    for report in reply.lamps(played, [1]).lamps else panic("the lamp is reported") {
+    for report in online_reports(reply.lamps(played, [1])) {
       expect report.celsius < 90
       aim = report.fade?.reached else report.requested
       expect report.actual.brightness <= aim.brightness
@@ -67,9 +72,7 @@ fn Step.command(self) -> Command {
   })
 }
 
-fn Room.report(self) -> LampReport {
-  (reply.lamps(self, [1]).lamps else panic("the lamp is reported"))[0]
-}
+fn Room.report(self) -> OnlineReport { online_reports(reply.lamps(self, [1]))[0] }
 
 fn Room.reached(self) -> SettingReport { @report().fade?.reached else @report().requested }
 
@@ -127,8 +130,7 @@ fn ask(datagram: Str, caller: u16 = 1) -> Reply {
 }
 
 fn requested_brightnesses() -> List<reply.Hundredths> {
-  reports = ask(`{"op":"status"}`).lamps else panic("the lamps are reported")
-  reports.map(report => report.requested.brightness)
+  online_reports(ask(`{"op":"status"}`)).map(report => report.requested.brightness)
 }
 
 test "a late copy isn't carried out again, however busy another caller has been" {
