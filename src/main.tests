@@ -658,3 +658,26 @@ test "a power command that's refused or repeated cuts nothing" {
     expect reports(`{"id":1,"op":"power","on":false}`) == restored
   })
 }
+
+test "a scene isn't saved from an offline lamp" {
+  with_room(lamp_count: 6, () => {
+    expect ask(`{"op":"power","on":false,"lamps":[5,3]}`).ok
+    refusal = `{"ok":false,"error":{"code":"lamp_offline","message":"lamp 3 is offline"}}`
+    expect send(`{"op":"save_scene","name":"evening"}`) == refusal
+    expect send(`{"op":"save_scene","name":"evening","lamps":[5,1,3]}`) == refusal
+    expect ask(`{"op":"save_scene","name":"evening","lamps":[3,99]}`).error?.code == :unknown_lamp
+    expect ask(`{"op":"save_scene","name":"pair","lamps":[1,2]}`).ok
+
+    for count in 6..=150 {
+      expect ask("\{\"op\":\"save_scene\",\"name\":\"{count}\",\"lamps\":[1]}").ok
+    }
+
+    expect ask(`{"op":"save_scene","name":"new","lamps":[1]}`).error?.code == :too_many_scenes
+    expect send(`{"op":"save_scene","name":"new","lamps":[3]}`) == refusal
+
+    expect ask(`{"op":"power","on":true}`).ok
+    evening = SettingReport { xy: (0.46, 0.411), brightness: 40 }
+    recalled = reports(`{"op":"recall_scene","name":"evening"}`)
+    expect recalled.count(report => report.requested == evening) == 6
+  })
+}

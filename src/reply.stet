@@ -5,7 +5,7 @@ import ./dimmer { Limit }
 import ./emitter { Emitter }
 import ./fade { Fade }
 import ./lamp { Lamp, Light }
-import ./room { Room, UnknownLamp }
+import ./room { LampOffline, Room, UnknownLamp }
 import ./scenes { SceneRefusal, max_scenes }
 import ./setting { Setting }
 
@@ -30,7 +30,14 @@ pub proof fn reads_back_as_written(answer: Reply) {
   claim json.try_decode<Reply>(json.encode(answer)) == answer
 }
 
-pub type ProblemCode = bad_request | busy | unknown_lamp | unknown_scene | too_many_scenes
+pub type ProblemCode =
+  | bad_request
+  | busy
+  | unknown_lamp
+  | lamp_offline
+  | unknown_scene
+  | too_many_scenes
+
 pub data Problem { code: ProblemCode, message: Text }
 
 // Only a lamp without power has `offline`, and it has no other optional field. These aren't two
@@ -75,6 +82,10 @@ pub fn busy() -> Reply {
 
 pub fn unknown_lamp(unknown: UnknownLamp) -> Reply {
   problem(:unknown_lamp, "there's no lamp {unknown.number}")
+}
+
+pub fn lamp_offline(offline: LampOffline) -> Reply {
+  problem(:lamp_offline, "lamp {offline.number} is offline")
 }
 
 pub fn scene_refused(refusal: SceneRefusal) -> Reply {

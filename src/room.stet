@@ -16,6 +16,7 @@ const max_time_ms = 1 << 56
 pub type LampCount = Int where 1 <= it <= max_lamps
 
 pub data UnknownLamp { number: Int }
+pub data LampOffline { number: Int }
 
 pub type Room {
   lamps: List<Lamp>,
@@ -52,6 +53,10 @@ pub spec fn Room.has_lamp(self, number: Int) -> Bool { 1 <= number <= @lamps.siz
 pub spec fn Room.has_all(self, choice: List<Int>?) -> Bool {
   chosen = choice else return true
   every number in chosen { @has_lamp(number) }
+}
+
+pub spec fn Room.has_power_in_all(self, choice: List<Int>?) -> Bool {
+  every index, each in @lamps { each.has_power or not is_chosen(choice, index + 1) }
 }
 
 pub spec fn is_chosen(choice: List<Int>?, number: Int) -> Bool {
@@ -118,7 +123,10 @@ pub fn Room.set(edit self, choice: List<Int>?, change: Change, fade_ms: FadeMs) 
 }
 
 pub fn Room.save_scene(edit self, name: Str, choice: List<Int>?) {
-  claim succeeds == ((old self).has_all(choice) and (old @scenes).can_save(name))
+  claim succeeds
+    == ((old self).has_all(choice)
+      and (old self).has_power_in_all(choice)
+      and (old @scenes).can_save(name))
   claim if fails { identical(self, old self) }
   claim identical(self, Room { ..old self, scenes: @scenes })
   claim @scenes.differs_only_at(old @scenes, name)
@@ -134,7 +142,12 @@ pub fn Room.save_scene(edit self, name: Str, choice: List<Int>?) {
     }
   }
 
-  scene = Map.of(@select(choice), number => (number, @lamp(number).requested()))
+  numbers = @select(choice)
+  for number in numbers {
+    if not @lamp(number).has_power { fail LampOffline { number } }
+  }
+
+  scene = Map.of(numbers, number => (number, @lamp(number).requested()))
   @scenes.save(name, scene)
 }
 

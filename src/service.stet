@@ -7,7 +7,7 @@ import tasks
 import ./recent { Busy, Recent, Sent }
 import ./reply { Reply }
 import ./request { Command }
-import ./room { Room, UnknownLamp }
+import ./room { LampOffline, Room, UnknownLamp }
 import ./scenes { SceneRefusal }
 
 pub shared port Shared = SharedState<State>
@@ -69,6 +69,7 @@ fn run(id: Int?, command: Command, sent: Sent) -> Reply {
     match refusal {
       Busy(_) => reply.busy()
       UnknownLamp(unknown) => reply.unknown_lamp(unknown)
+      LampOffline(offline) => reply.lamp_offline(offline)
       SceneRefusal(reason) => reply.scene_refused(reason)
     }
   }
@@ -120,10 +121,13 @@ fn State.catch_up(edit self, now: MonotonicTime) {
 fn apply(edit room: Room, command: Command) {
   claim if fails { identical(room, old room) }
 
-  // A command is refused only for a lamp or a scene that isn't there, or a scene too many.
+  // A command is refused only for a lamp or a scene that isn't there, a scene of an offline lamp,
+  // or a scene too many.
   claim succeeds == match command {
     :set(_) | :age(_) | :power(_) => (old room).has_all(command.reported_lamps())
-    :save_scene(scene) => (old room).has_all(scene.lamps) and (old room).scenes.can_save(scene.name)
+    :save_scene(scene) => (old room).has_all(scene.lamps)
+      and (old room).has_power_in_all(scene.lamps)
+      and (old room).scenes.can_save(scene.name)
     :recall_scene(scene) => (old room).scenes.find(scene.name) is not none
     :delete_scene(scene) => (old room).scenes.find(scene.name) is not none
     :status(_) | :list_scenes | :advance(_) | :ambient(_) => true
