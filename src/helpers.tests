@@ -1,7 +1,8 @@
 // Lets tests read the report of a lamp that should have power.
 import ./dimmer { Limit }
 import ./reply {
-  ByEmitter, FadeReport, Hundredths, LampReport, LightReport, Reply, SettingReport, Thousandths,
+  ByEmitter, FadeReport, Hundredths, LampReport, LightReport, Reply, SettingReport, StartupReport,
+  Thousandths,
 }
 
 pub data OnlineReport {
@@ -15,6 +16,7 @@ pub data OnlineReport {
   watts: Thousandths,
   celsius: Hundredths,
   age_hours: ByEmitter,
+  startup: StartupReport,
 }
 
 pub fn online_reports(answer: Reply) -> List<OnlineReport> {
@@ -35,5 +37,6 @@ fn as_online(report: LampReport) -> OnlineReport? {
     watts: try report.watts,
     celsius: report.celsius,
     age_hours: report.age_hours,
+    startup: try report.startup,
   }
 }

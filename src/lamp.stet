@@ -9,7 +9,7 @@ import ./fade { Fade, FadeMs }
 import ./gamut
 import ./heat { Ambient, Housing, Temperature }
 import ./setting { Change, Setting, full_brightness }
-import ./startup
+import ./startup { Startup }
 import ./wear { Age, Hours, Wear }
 
 pub type Lamp {
@@ -18,6 +18,7 @@ pub type Lamp {
   housing: Housing = Housing.new(),
   pub readonly fade: Fade = Fade.at_rest(setting.initial),
   pub readonly has_power: Bool = true,
+  pub readonly startup: Startup = startup.factory,
 }
 
 // What a lamp is actually producing. `brightness` is on the scale of a Setting's.
@@ -67,6 +68,15 @@ pub spec fn Lamp.has_reached(self, change: Change) -> Bool {
   @fade.arrives_in(change, 0) and @requested().changed_by(change) == @requested()
 }
 
+pub fn Lamp.set_startup(edit self, wanted: Startup) {
+  if @has_power { @startup = wanted }
+}
+
+// Whether this is `before`, with that startup.
+pub spec fn Lamp.has_new_startup(self, before: Lamp, wanted: Startup) -> Bool {
+  self == Lamp { ..before, startup: wanted }
+}
+
 pub fn Lamp.switch_power(edit self, on: Bool) {
   if on == @has_power { return }
   if on { @restore_power() } else { @cut_power() }
@@ -78,11 +88,10 @@ fn Lamp.cut_power(edit self) {
 }
 
 fn Lamp.restore_power(edit self) {
-  used = startup.factory
-  wanted = used.target(@requested())
+  wanted = @startup.target(@requested())
   @has_power = true
   @fade = Fade.at_rest(Setting { ..wanted, brightness: 0 })
-  @fade.redirect(wanted.as_change(), used.fade_ms)
+  @fade.redirect(wanted.as_change(), @startup.fade_ms)
 }
 
 pub fn Lamp.advance_fade(edit self, ms: Size) {

@@ -2,7 +2,7 @@
 import json
 import server/scenarios { checkpoint, send_sigterm, udp_connect_to, write_bytes }
 import ./helpers { OnlineReport, online_reports }
-import ./reply { FadeReport, Hundredths, LampReport, Reply, SettingReport, Xy }
+import ./reply { FadeReport, Hundredths, LampReport, Reply, SettingReport, StartupReport, Xy }
 
 with scenarios
 
@@ -594,6 +594,11 @@ fn power(number: Int, on: Bool) -> Text { "\{\"op\":\"power\",\"on\":{on},\"lamp
 fn cut(number: Int) -> LampReport { any_reports(power(number, false))[0] }
 fn restore(number: Int) -> OnlineReport { reports(power(number, true))[0] }
 
+fn cycle(number: Int) -> OnlineReport {
+  _ = cut(number)
+  restore(number)
+}
+
 // Unlike `reports`, this allows for offline lamps.
 fn any_reports(datagram: Str) -> List<LampReport> {
   ask(datagram).lamps else panic("the reply reports on lamps")
@@ -679,5 +684,83 @@ test "a scene isn't saved from an offline lamp" {
     evening = SettingReport { xy: (0.46, 0.411), brightness: 40 }
     recalled = reports(`{"op":"recall_scene","name":"evening"}`)
     expect recalled.count(report => report.requested == evening) == 6
+  })
+}
+
+test "a lamp has the factory's startup until it's given a valid one" {
+  with_room(lamp_count: 6, () => {
+    before = send(`{"op":"status"}`)
+    expect before.count(`"startup":{"xy":[0.4600,0.4110],"brightness":100.00,"fade_ms":0}`) == 6
+    for bad in [
+      `{"op":"set_startup","brightness":101}`,
+      `{"op":"set_startup","color":{"kelvin":999}}`,
+      `{"op":"set_startup","fade_ms":86400001}`,
+    ] {
+      expect ask(bad).error?.code == :bad_request
+    }
+
+    expect ask(`{"op":"set_startup","lamps":[1,7]}`).error?.code == :unknown_lamp
+    expect send(`{"op":"status"}`) == before
+  })
+}
+
+test "a lamp can come back on its fade's target, whatever it missed" {
+  with_room(lamp_count: 6, () => {
+    expect send(`{"op":"set_startup"}`).count(`"startup":{"fade_ms":0}`) == 6
+    expect reports(`{"op":"status"}`).all(report => report.actual.xy is none)
+    _ = set(`"color":{"kelvin":6500},"brightness":80,"fade_ms":10000`)
+    _ = advance(2500)
+    _ = cut(1)
+    expect ask(`{"op":"set","lamps":[1],"brightness":5}`).ok
+    expect ask(`{"op":"set_startup","lamps":[1],"brightness":9}`).ok
+    _ = ask(`{"op":"advance","ms":1000}`)
+
+    restored = restore(1)
+    expect restored.requested == SettingReport { xy: (0.3135, 0.3235), brightness: 80 }
+    expect restored.fade is none and restored.actual.brightness == 80
+    expect restored.startup == StartupReport { xy: none, brightness: none, fade_ms: 0 }
+    expect status_of(2).fade == fade_at((0.3135, 0.3235), 28, 6500)
+  })
+}
+
+test "a startup replaces the last one whole, and fades in from darkness like any other fade" {
+  with_room(lamp_count: 6, () => {
+    lit = set(`"color":{"kelvin":6500},"brightness":80`)
+    _ = ask(`{"op":"set_startup","lamps":[1],"color":{"kelvin":2000}}`)
+    stored = reports(`{"op":"set_startup","lamps":[1],"brightness":40,"fade_ms":2000}`)
+    wanted = StartupReport { xy: none, brightness: 40, fade_ms: 2000 }
+    expect stored == [OnlineReport { ..lit, startup: wanted }]
+
+    back = cycle(1)
+    expect back.requested == SettingReport { xy: (0.3135, 0.3235), brightness: 40 }
+    expect back.fade == fade_at((0.3135, 0.3235), 0, 2000)
+    expect back.drive == reply.ByEmitter { red: 0, green: 0, blue: 0, warm_white: 0, cool_white: 0 }
+    rising = advance(500)
+    expect reached(rising).brightness == 10 and restore(1) == rising
+    expect set(`"brightness":0,"fade_ms":1000`).drive == rising.drive
+    expect reached(advance(500)).brightness == 5
+  })
+}
+
+test "a lamp keeps its heat through a cut, cools while it's offline, and can be aged there" {
+  with_room(lamp_count: 6, () => {
+    _ = ask(`{"op":"set_startup"}`)
+    _ = set(`"color":{"kelvin":4000},"brightness":100`)
+    hot = advance(600_000)
+    expect hot.celsius == 81.87 and hot.limited_by == :heat
+    expect cycle(1) == hot
+
+    _ = cut(1)
+    cooled = any_reports(`{"op":"advance","ms":120000}`)[0]
+    expect 45.90 <= cooled.celsius <= 45.92
+    back = restore(1)
+    expect back.celsius == cooled.celsius and back.limited_by is none
+    expect back.actual.xy == (0.3804, 0.3766) and back.actual.brightness == 100
+
+    _ = cut(1)
+    aged = any_reports(`{"op":"age","hours":5000}`)[0]
+    expect aged.offline == true
+    expect aged.age_hours
+      == reply.ByEmitter { red: 5000, green: 5000, blue: 5000, warm_white: 5000, cool_white: 5000 }
   })
 }

@@ -8,6 +8,7 @@ import ./lamp { Lamp, Light }
 import ./room { LampOffline, Room, UnknownLamp }
 import ./scenes { SceneRefusal, max_scenes }
 import ./setting { Setting }
+import ./startup { Startup }
 
 pub type Hundredths = Decimal(2)
 pub type Thousandths = Decimal(3)
@@ -54,12 +55,14 @@ pub data LampReport {
   watts: Thousandths? = none,
   celsius: Hundredths,
   age_hours: ByEmitter,
+  startup: StartupReport? = none,
 }
 
 pub data FadeReport { reached: SettingReport, remaining_ms: Int }
 pub data LightReport { xy: Xy?, brightness: Hundredths, lumens: Thousandths }
 pub data ByEmitter { red: Int, green: Int, blue: Int, warm_white: Int, cool_white: Int }
 pub data SettingReport { xy: Xy, brightness: Hundredths }
+pub data StartupReport { xy: Xy?, brightness: Hundredths?, fade_ms: Int }
 
 pub fn lamps(room: Room, numbers: [Int]) -> Reply {
   claim result.ok and result.tells_of(room)
@@ -117,6 +120,7 @@ fn lamp_report(number: Int, lamp: Lamp) -> LampReport {
     watts: Thousandths.units(light.drive.milliwatts()),
     celsius,
     age_hours,
+    startup: startup_report(lamp.startup),
   }
 }
 
@@ -145,6 +149,14 @@ fn by_emitter(value: fn(Emitter) -> Int) -> ByEmitter {
 
 fn setting_report(setting: Setting) -> SettingReport {
   SettingReport { xy: xy(setting.color), brightness: Hundredths.units(setting.brightness) }
+}
+
+fn startup_report(stored: Startup) -> StartupReport {
+  StartupReport {
+    xy: stored.change.color.map(wanted => xy(wanted)),
+    brightness: stored.change.brightness.map(wanted => Hundredths.units(wanted)),
+    fade_ms: stored.fade_ms,
+  }
 }
 
 fn xy(color: Color) -> Xy {
@@ -183,6 +195,7 @@ spec fn LampReport.tells_of_online(self, lamp: Lamp) -> Bool {
     and @drive is some(levels)
     and Emitter.all.all(each => levels.at(each) == light.drive.level(each))
     and @watts?.units == light.drive.milliwatts()
+    and (@startup is some(told) and told.tells_of(lamp.startup))
 }
 
 spec fn tells_of_fade(report: FadeReport?, fade: Fade) -> Bool {
@@ -200,6 +213,12 @@ spec fn LightReport.tells_of(self, light: Light) -> Bool {
 
 spec fn SettingReport.tells_of(self, setting: Setting) -> Bool {
   tells_of_color(@xy, setting.color) and @brightness.units == setting.brightness
+}
+
+spec fn StartupReport.tells_of(self, stored: Startup) -> Bool {
+  tells_of_color(@xy, stored.change.color)
+    and @brightness?.units == stored.change.brightness
+    and @fade_ms == stored.fade_ms
 }
 
 spec fn tells_of_color(told: Xy?, color: Color?) -> Bool {

@@ -6,6 +6,7 @@ import ./fade { FadeMs }
 import ./heat { Ambient }
 import ./scenes { SceneName }
 import ./setting { Brightness, Change }
+import ./startup { Startup }
 import ./wear { Hours }
 
 pub const max_size = 4096
@@ -24,6 +25,7 @@ pub type Command =
   | ambient(SetAmbient)
   | age(SetAge)
   | power(SwitchPower)
+  | set_startup(SetStartup)
 
 pub Command is Json { tag = :member("op") }
 
@@ -36,6 +38,7 @@ pub spec fn Command.reported_lamps(self) -> List<Int>? {
     :set(light) => light.lamps
     :age(age) => age.lamps
     :power(power) => power.lamps
+    :set_startup(given) => given.lamps
     else => none
   }
 }
@@ -48,6 +51,13 @@ pub data SetLight {
   brightness: Percent?,
   fade_ms: FadeMs = 0,
 } where color is not none or brightness is not none, "needs a color or a brightness"
+
+pub data SetStartup {
+  lamps: List<Int>?,
+  color: ColorChoice?,
+  brightness: Percent?,
+  fade_ms: FadeMs = 0,
+}
 
 pub data SaveScene { name: SceneName, lamps: List<Int>? }
 pub data RecallScene { name: SceneName, fade_ms: FadeMs = 0 }
@@ -64,14 +74,20 @@ pub type Percent = F64 where 0.0 <= it <= 100.0, "must be 0 to 100"
 pub type UnitNumber = F64 where 0.0 <= it <= 1.0, "must be 0 to 1"
 pub type ColorChoice = xy(UnitNumber, UnitNumber) | kelvin(Kelvin) | rgb(Rgb)
 
-pub fn SetLight.change(self) -> Change {
-  Change {
-    color: @color.map(choice => choice.to_color()),
-    brightness: @brightness.map(percent => Brightness(to_hundredths(percent))),
-  }
+pub fn SetLight.change(self) -> Change { to_change(@color, @brightness) }
+
+pub fn SetStartup.startup(self) -> Startup {
+  Startup { change: to_change(@color, @brightness), fade_ms: @fade_ms }
 }
 
 pub fn SetAmbient.ambient(self) -> Ambient { to_hundredths(@celsius) }
+
+fn to_change(color_choice: ColorChoice?, brightness: Percent?) -> Change {
+  Change {
+    color: color_choice.map(choice => choice.to_color()),
+    brightness: brightness.map(percent => Brightness(to_hundredths(percent))),
+  }
+}
 
 fn ColorChoice.to_color(self) -> Color {
   match self {

@@ -5,6 +5,7 @@ import ./heat { Ambient, tick_ms }
 import ./lamp { Lamp }
 import ./scenes { Scene, Scenes }
 import ./setting { Change }
+import ./startup { Startup }
 import ./wear { Hours }
 
 // A report on this many lamps still fits in one datagram.
@@ -211,6 +212,36 @@ pub fn Room.set_age(edit self, choice: List<Int>?, hours: Hours) {
     }
 
     @lamps[number - 1].set_age(hours)
+  }
+}
+
+pub fn Room.set_startup(edit self, choice: List<Int>?, wanted: Startup) {
+  claim succeeds == (old self).has_all(choice)
+  claim if fails { identical(self, old self) }
+  claim @differs_only_in_lamps(old self)
+
+  // It reaches just the chosen lamps that have power, and changes only their startup.
+  claim if succeeds {
+    every index, before in old @lamps {
+      if before.has_power and is_chosen(choice, index + 1) {
+        @lamps[index].has_new_startup(before, wanted)
+      } else {
+        @lamps[index] == before
+      }
+    }
+  }
+
+  numbers = @select(choice)
+  for at, number in numbers {
+    invariant every index, before in old @lamps {
+      if before.has_power and numbers[..at].has(index + 1) {
+        @lamps[index].has_new_startup(before, wanted)
+      } else {
+        @lamps[index] == before
+      }
+    }
+
+    @lamps[number - 1].set_startup(wanted)
   }
 }
 

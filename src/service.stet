@@ -124,7 +124,7 @@ fn apply(edit room: Room, command: Command) {
   // A command is refused only for a lamp or a scene that isn't there, a scene of an offline lamp,
   // or a scene too many.
   claim succeeds == match command {
-    :set(_) | :age(_) | :power(_) => (old room).has_all(command.reported_lamps())
+    :set(_) | :age(_) | :power(_) | :set_startup(_) => (old room).has_all(command.reported_lamps())
     :save_scene(scene) => (old room).has_all(scene.lamps)
       and (old room).has_power_in_all(scene.lamps)
       and (old room).scenes.can_save(scene.name)
@@ -141,6 +141,7 @@ fn apply(edit room: Room, command: Command) {
     :save_scene(scene) => Room.save_scene(name: scene.name, choice: scene.lamps) called
     :age(age) => Room.set_age(choice: age.lamps, hours: age.hours) called
     :power(power) => Room.switch_power(choice: power.lamps, on: power.on) called
+    :set_startup(given) => Room.set_startup(choice: given.lamps, wanted: given.startup()) called
     :delete_scene(scene) => room.scenes.find(scene.name) is none
     :advance(span) => Room.advance(ms: span.ms) called
     :ambient(air) => room.ambient == air.ambient()
@@ -159,6 +160,7 @@ fn apply(edit room: Room, command: Command) {
   claim Room.set.calls.size + Room.recall_scene.calls.size + Room.set_age.calls.size
     == if command is :set(_) | :recall_scene(_) | :age(_) { 1 } else { 0 }
   claim Room.switch_power.calls.size == if command is :power(_) { 1 } else { 0 }
+  claim Room.set_startup.calls.size == if command is :set_startup(_) { 1 } else { 0 }
 
   // Starting a fade never causes a jump.
   claim if command is :set(light) and light.fade_ms > 0 { room.has_drives_of(old room) }
@@ -174,6 +176,7 @@ fn apply(edit room: Room, command: Command) {
     :ambient(air) => room.ambient = air.ambient()
     :age(age) => room.set_age(age.lamps, age.hours)
     :power(power) => room.switch_power(power.lamps, power.on)
+    :set_startup(given) => room.set_startup(given.lamps, given.startup())
   }
 }
 
@@ -187,6 +190,7 @@ fn describe(room: Room, command: Command) -> Reply {
     :set(light) => reply.lamps(room, room.select(light.lamps))
     :age(age) => reply.lamps(room, room.select(age.lamps))
     :power(power) => reply.lamps(room, room.select(power.lamps))
+    :set_startup(given) => reply.lamps(room, room.select(given.lamps))
     :list_scenes | :save_scene(_) | :delete_scene(_) => Reply { scenes: room.scenes.names() }
     :recall_scene(_) | :advance(_) | :ambient(_) => reply.lamps(room, room.select(none))
   }
