@@ -12,6 +12,7 @@ import ./setting { Change, Setting, full_brightness }
 import ./startup { Startup }
 import ./wear { Age, Hours, Wear }
 
+// `last_return_ms` is the room's time when the power last returned, if it ever has.
 pub type Lamp {
   grades: [Grade; 5],
   wear: [Wear; 5] = [Wear.after(0); 5],
@@ -19,6 +20,7 @@ pub type Lamp {
   pub readonly fade: Fade = Fade.at_rest(setting.initial),
   pub readonly has_power: Bool = true,
   pub readonly startup: Startup = startup.factory,
+  last_return_ms: Size? = none,
 }
 
 // What a lamp is actually producing. `brightness` is on the scale of a Setting's.
@@ -77,9 +79,9 @@ pub spec fn Lamp.has_new_startup(self, before: Lamp, wanted: Startup) -> Bool {
   self == Lamp { ..before, startup: wanted }
 }
 
-pub fn Lamp.switch_power(edit self, on: Bool) {
+pub fn Lamp.switch_power(edit self, on: Bool, now_ms: Size) {
   if on == @has_power { return }
-  if on { @restore_power() } else { @cut_power() }
+  if on { @restore_power(now_ms) } else { @cut_power() }
 }
 
 fn Lamp.cut_power(edit self) {
@@ -87,11 +89,13 @@ fn Lamp.cut_power(edit self) {
   @fade = Fade.at_rest(@requested())
 }
 
-fn Lamp.restore_power(edit self) {
-  wanted = @startup.target(@requested())
+fn Lamp.restore_power(edit self, now_ms: Size) {
+  used = startup.choose(@startup, @last_return_ms, now_ms)
+  wanted = used.target(@requested())
   @has_power = true
+  @last_return_ms = now_ms
   @fade = Fade.at_rest(Setting { ..wanted, brightness: 0 })
-  @fade.redirect(wanted.as_change(), @startup.fade_ms)
+  @fade.redirect(wanted.as_change(), used.fade_ms)
 }
 
 pub fn Lamp.advance_fade(edit self, ms: Size) {

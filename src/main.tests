@@ -764,3 +764,45 @@ test "a lamp keeps its heat through a cut, cools while it's offline, and can be 
       == reply.ByEmitter { red: 5000, green: 5000, blue: 5000, warm_white: 5000, cool_white: 5000 }
   })
 }
+
+test "a return within five seconds of the last gives the factory's light, that once" {
+  with_room(lamp_count: 6, () => {
+    _ = ask(`{"op":"set_startup","lamps":[1],"brightness":0}`)
+    _ = set(`"lamps":[1],"color":{"kelvin":6500},"brightness":50`)
+    first = cycle(1)
+    expect first.actual.xy is none and first.requested.xy == (0.3135, 0.3235)
+    for _ in 0..2 {
+      _ = advance(5000)
+      quick = cycle(1)
+      expect quick.requested == factory_light and quick.actual.brightness == 100
+      expect quick.startup == StartupReport { xy: none, brightness: 0, fade_ms: 0 }
+    }
+
+    _ = advance(5001)
+    late = cycle(1)
+    expect late.actual.xy is none and late.requested.xy == (0.46, 0.411)
+  })
+}
+
+test "only a lamp's own returns count toward the five seconds, which are the room's" {
+  with_room(() => {
+    _ = ask(`{"op":"set_startup","brightness":0}`)
+    expect cycle(1).actual.brightness == 0 and cycle(2).actual.brightness == 0
+    scenarios.wait(10s)
+    expect cycle(1).actual.brightness == 100
+    _ = advance(5001)
+    _ = restore(1)
+    expect cycle(1).actual.brightness == 0
+  })
+}
+
+test "callers who restore a lamp at once make one return between them" {
+  with_room(() => {
+    _ = ask(`{"op":"set_startup","brightness":7}`)
+    _ = cut(1)
+    for index in 0..3 { udp_connect_to("app-{index}", 8090) }
+    replies =
+      simulate(only: [], () => tasks.map_index(3, index => ask(power(1, true), "app-{index}")))
+    expect replies.map(answer => online_reports(answer)[0].requested.brightness) == [7, 7, 7]
+  })
+}

@@ -246,7 +246,7 @@ pub fn Room.set_startup(edit self, choice: List<Int>?, wanted: Startup) {
 }
 
 pub fn Room.switch_power(edit self, choice: List<Int>?, on: Bool) {
-  for number in @select(choice) { @lamps[number - 1].switch_power(on) }
+  for number in @select(choice) { @lamps[number - 1].switch_power(on, @time_ms) }
 }
 
 // Ticks fall at fixed times, so how often callers look at the room makes no difference to it.

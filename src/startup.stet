@@ -11,6 +11,14 @@ pub const factory: Startup = Startup {
   fade_ms: 0,
 }
 
+const quick_return_ms = 5000
+
+// The startup to use for a return at `now_ms`. Someone at the wall must always be able to get
+// light, so a return that comes soon after the last one gets the factory's.
+pub fn choose(own: Startup, last_return_ms: Size?, now_ms: Size) -> Startup {
+  if last_return_ms is some(then) and now_ms - then <= quick_return_ms { factory } else { own }
+}
+
 // `before_cut` is what the lamp had been asked for when its power went.
 pub fn Startup.target(self, before_cut: Setting) -> Setting {
   Setting {
