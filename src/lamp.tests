@@ -85,3 +85,18 @@ test "a lamp settles 7 °C above the air for each watt, and its own heat ages it
   for _ in 0..36_000 { warm.tick(6000) }
   expect warm.age_hours(:red) == 2
 }
+
+test "an offline lamp doesn't wear, and warms or cools as a dark one does" (air: Ambient) {
+  var offline = lamp_at(pink, full_brightness)
+  for _ in 0..100 { offline.tick(6000) }
+  var dark = copy offline
+  dark.request(Change { color: none, brightness: 0 }, 0)
+  worn = offline.wear
+  offline.switch_power(false, 0)
+  for _ in 0..100 {
+    offline.tick(air)
+    dark.tick(air)
+  }
+
+  expect offline.housing == dark.housing and offline.wear == worn
+}

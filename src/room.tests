@@ -1,5 +1,7 @@
 import ./color { Color }
+import ./drive
 import ./emitter { Emitter }
+import ./setting { Setting }
 
 type Gap = Int where 0 <= it <= 1500
 
@@ -36,4 +38,89 @@ test "aging reaches just the chosen lamps, and leaves their fades alone" {
   expect played.lamp(1) == before[0] and played.lamp(3) == before[2]
   expect played.lamp(2).fade == before[1].fade
   expect Emitter.all.all(each => played.lamp(2).age_hours(each) == 1234)
+}
+
+// Few times, so that fades overlap and returns fall on both sides of the five seconds.
+table Span | ms: FadeMs {
+  instant  | 0
+  blink    | 1
+  half     | 2500
+  whole    | 5000
+}
+
+type Order = set(Change, Span) | set_startup(Change, Span) | cut | restore | cycle | wait(Span)
+
+// One lamp's power, in the ticket's words. `since_return_ms` is none until the first return.
+data Model {
+  is_offline: Bool = false,
+  requested: Setting = setting.initial,
+  startup: Startup = factory_model,
+  since_return_ms: Int? = none,
+}
+
+const factory_model: Startup = Startup {
+  change: Change { color: Color { x: 4600, y: 4110 }, brightness: 10_000 },
+  fade_ms: 0,
+}
+
+fn Model.ask_for(edit self, change: Change) {
+  if change.color is some(wanted) { @requested.color = wanted }
+  if change.brightness is some(wanted) { @requested.brightness = wanted }
+}
+
+// Returns the length of the startup's fade, if the power has just returned.
+fn Model.obey(edit self, order: Order) -> FadeMs? {
+  match order {
+    :set(change, _) => if not @is_offline { @ask_for(change) }
+    :set_startup(change, span) => if not @is_offline {
+      @startup = Startup { change, fade_ms: span.ms }
+    }
+    :cut => @is_offline = true
+    :restore => if @is_offline { return @come_back() }
+    :cycle => return @come_back()
+    :wait(span) => @since_return_ms = @since_return_ms.map(ms => ms + span.ms)
+  }
+
+  none
+}
+
+fn Model.come_back(edit self) -> FadeMs {
+  used = if @since_return_ms is some(0..=5000) { factory_model } else { @startup }
+  @is_offline = false
+  @since_return_ms = 0
+  @ask_for(used.change)
+  used.fade_ms
+}
+
+fn Room.obey(edit self, order: Order) {
+  match order {
+    :set(change, span) => @set(none, change, span.ms)
+    :set_startup(change, span) => @set_startup(none, Startup { change, fade_ms: span.ms })
+    :cut => @switch_power([1], false)
+    :restore => @switch_power([1], true)
+    :cycle => for on in [false, true] { @switch_power([1], on) }
+    :wait(span) => @advance(span.ms)
+  }
+}
+
+test "cuts and returns go as in a plain model, and leave the other lamp alone" (orders: [Order]) {
+  var played = Room.new(2, 1), never_cut = Room.new(2, 1), model = Model {}
+  for order in orders {
+    played.obey(order)
+    if order is not :cut | :restore | :cycle { never_cut.obey(order) }
+    expect played.lamp(2) == never_cut.lamp(2)
+
+    real = played.lamp(1)
+    if model.obey(order) is some(fade_ms) {
+      var from_dark = fade.Fade.at_rest(setting.initial)
+      from_dark.redirect(model.requested.as_change(), fade_ms)
+      expect real.fade == from_dark
+    }
+
+    expect real.has_power != model.is_offline
+    expect real.requested() == model.requested and real.startup == model.startup
+    if model.is_offline {
+      expect real.light().drive == drive.dark and real.fade.remaining_ms() == 0
+    }
+  }
 }

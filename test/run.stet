@@ -22,6 +22,10 @@ fn ask(socket: net.Socket, request: Str) -> json.Doc {
 fn try_largest_room(socket: net.Socket) {
   _ = ask(socket, `{"op":"age","hours":1000000}`)
   _ = ask(socket, `{"op":"ambient","celsius":80}`)
+  _ = ask(
+    socket,
+    `{"op":"set_startup","color":{"kelvin":2000},"brightness":100,"fade_ms":86400000}`,
+  )
   _ = ask(socket, `{"op":"set","color":{"kelvin":4000},"brightness":100}`)
   started = ask(socket, `{"op":"set","color":{"kelvin":6500},"fade_ms":86400000}`)
   _ = ask(socket, `{"op":"set","brightness":90,"fade_ms":43200000}`)
@@ -34,6 +38,17 @@ fn try_largest_room(socket: net.Socket) {
   elapsed_ms = reply.at("time_ms").int() - started.at("time_ms").int()
   if last.at("fade").at("remaining_ms").int() != 86_400_000 - elapsed_ms {
     panic("the last lamp's color fade lost its course")
+  }
+}
+
+fn try_power_cut(socket: net.Socket) {
+  _ = ask(socket, `{"op":"power","on":false}`)
+  offline = ask(socket, `{"op":"advance","ms":600000}`).at("lamps").item(99)
+  if not offline.at("offline").bool() { panic("the last lamp kept its power") }
+
+  back = ask(socket, `{"op":"power","on":true}`).at("lamps").item(99)
+  if back.at("fade").at("remaining_ms").int() != back.at("startup").at("fade_ms").int() {
+    panic("the last lamp didn't come back on its startup")
   }
 }
 
@@ -71,6 +86,7 @@ fn main() {
 
   :ok(socket) = Udp.connect("127.0.0.1", port) else panic("there's no socket to call from")
   try_largest_room(socket)
+  try_power_cut(socket)
   try_longest_scene_list(socket)
   try_full_memory(socket)
   if exec.stop(server, :term, 10s) is not :exited(0) { panic("the server didn't stop cleanly") }
