@@ -106,6 +106,15 @@ pub spec fn Fade.arrives_in(self, change: Change, duration_ms: FadeMs) -> Bool {
     and (change.brightness is none or @brightness.remaining_ms == duration_ms)
 }
 
+// Whether it has just set out for `wanted` from a brightness of exactly 0, already in that color.
+pub spec fn Fade.rises_from_dark(self, wanted: Setting, duration_ms: FadeMs) -> Bool {
+  @target() == wanted
+    and @brightness.origin.in_parts() == 0
+    and @color.origin == @color.target
+    and @brightness.duration_ms == @brightness.remaining_ms == duration_ms
+    and @color.remaining_ms == duration_ms
+}
+
 // Whether each part that `change` leaves out will be, at every moment from now on, where `before`
 // would have taken it. Only a dark lamp's color is let off, since nobody can see it move.
 pub spec fn Fade.keeps_course(self, before: Fade, change: Change) -> Bool {

@@ -80,8 +80,34 @@ pub spec fn Lamp.has_new_startup(self, before: Lamp, wanted: Startup) -> Bool {
 }
 
 pub fn Lamp.switch_power(edit self, on: Bool, now_ms: Size) {
+  claim never panics
+  claim @is_switched(old self, on, now_ms)
+
   if on == @has_power { return }
   if on { @restore_power(now_ms) } else { @cut_power() }
+}
+
+// Whether this is `before`, just after its power was switched. It has the same temperature, age and
+// startup.
+pub spec fn Lamp.is_switched(self, before: Lamp, on: Bool, now_ms: Size) -> Bool {
+  opaque
+
+  if on == before.has_power { return self == before }
+  if not on {
+    return self == Lamp { ..before, has_power: false, fade: @fade }
+      and @requested() == before.requested()
+      and @fade.remaining_ms() == 0
+  }
+
+  used = startup.choose(before.startup, before.last_return_ms, now_ms)
+  self == Lamp { ..before, has_power: true, last_return_ms: now_ms, fade: @fade }
+    and @fade.rises_from_dark(before.requested().changed_by(used.change), used.fade_ms)
+}
+
+pub spec fn Lamp.is_powered_as(self, other: Lamp) -> Bool {
+  @has_power == other.has_power
+    and @startup == other.startup
+    and @last_return_ms == other.last_return_ms
 }
 
 fn Lamp.cut_power(edit self) {
@@ -124,7 +150,8 @@ pub spec fn Lamp.is_aged(self, before: Lamp, hours: Hours) -> Bool {
 // Runs the hardware for `heat.tick_ms`.
 pub fn Lamp.tick(edit self, ambient: Ambient) {
   claim never panics
-  claim @fade == old @fade
+  claim self == Lamp { ..old self, wear: @wear, housing: @housing }
+  claim @has_power or @wear == old @wear
 
   driven = @solve().drive
   for each in Emitter.all {
@@ -141,6 +168,11 @@ pub fn Lamp.light(self) -> Light {
   claim if not gamut.is_reachable(@requested().color) { result.is_approximated }
   claim result.drive == @solve().drive
   claim balance.makes(result.drive, gamut.nearest(reached.color), @strengths(), 2)
+
+  // An offline lamp gives no light and draws no power.
+  claim if not @has_power {
+    result.drive == drive.dark and result.millilumens == 0 and result.drive.milliwatts() == 0
+  }
 
   // An overheating or worn lamp gives up brightness, and never color.
   claim if result.limit is not none or reached.brightness >= 3000 {
@@ -216,4 +248,19 @@ pub fn ends_as_direct_command(faded: Lamp) -> Bool {
   var commanded = copy faded
   commanded.request(faded.requested().as_change(), 0)
   commanded.light().drive == faded.light().drive
+}
+
+// Whatever state a lamp is in, someone at the wall gets light from it by switching it off and on
+// twice. This too is here for its claim.
+pub fn two_flicks_give_light(found: Lamp, first_ms: Size, second_ms: Size) -> Bool {
+  require first_ms <= second_ms <= first_ms + 5000
+  claim result
+
+  var flicked = copy found
+  flicked.switch_power(false, first_ms)
+  flicked.switch_power(true, first_ms)
+  flicked.advance_fade(second_ms - first_ms)
+  flicked.switch_power(false, second_ms)
+  flicked.switch_power(true, second_ms)
+  flicked.light().drive != drive.dark
 }

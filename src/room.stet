@@ -246,7 +246,33 @@ pub fn Room.set_startup(edit self, choice: List<Int>?, wanted: Startup) {
 }
 
 pub fn Room.switch_power(edit self, choice: List<Int>?, on: Bool) {
-  for number in @select(choice) { @lamps[number - 1].switch_power(on, @time_ms) }
+  claim succeeds == (old self).has_all(choice)
+  claim if fails { identical(self, old self) }
+  claim @differs_only_in_lamps(old self)
+
+  // It reaches just the chosen lamps.
+  claim if succeeds {
+    every index, before in old @lamps {
+      if is_chosen(choice, index + 1) {
+        @lamps[index].is_switched(before, on, @time_ms)
+      } else {
+        @lamps[index] == before
+      }
+    }
+  }
+
+  numbers = @select(choice)
+  for at, number in numbers {
+    invariant every index, before in old @lamps {
+      if numbers[..at].has(index + 1) {
+        @lamps[index].is_switched(before, on, @time_ms)
+      } else {
+        @lamps[index] == before
+      }
+    }
+
+    @lamps[number - 1].switch_power(on, @time_ms)
+  }
 }
 
 // Ticks fall at fixed times, so how often callers look at the room makes no difference to it.
@@ -262,6 +288,9 @@ pub fn Room.advance(edit self, ms: Size) {
   claim every index, before in old @lamps { @lamps[index].fade == before.fade.after(ms) }
   claim identical(self, Room { ..old self, lamps: @lamps, time_ms: @time_ms })
 
+  // Time alone never switches a lamp's power, or changes how it comes back.
+  claim every index, before in old @lamps { @lamps[index].is_powered_as(before) }
+
   end = @time_ms + ms
   while @time_ms < end {
     invariant old @time_ms <= @time_ms <= end
@@ -270,6 +299,8 @@ pub fn Room.advance(edit self, ms: Size) {
     invariant every index, before in old @lamps {
       @lamps[index].fade == before.fade.after(@time_ms - old @time_ms)
     }
+
+    invariant every index, before in old @lamps { @lamps[index].is_powered_as(before) }
 
     step = min(end - @time_ms, tick_ms - @time_ms % tick_ms)
     @time_ms += step
@@ -290,7 +321,7 @@ pub spec fn Room.has_drives_of(self, other: Room) -> Bool {
 }
 
 // Once a set's fade has had its time, the same set without a fade moves no lamp's drive levels.
-// This and the next are here for their claims, and nothing calls them.
+// This and the next two are here for their claims, and nothing calls them.
 pub fn set_ends_as_direct_command(
   take room: Room,
   choice: List<Int>?,
@@ -321,5 +352,22 @@ pub fn recall_ends_as_direct_command(
   room.advance(wait_ms)
   spec faded = room
   room.recall_scene(name, 0)
+  proof_only(room.has_drives_of(faded))
+}
+
+pub fn startup_ends_as_direct_command(
+  take room: Room,
+  number: Int,
+  wait_ms: Size,
+) -> ProofOnly<Bool> {
+  require 1 <= number <= room.lamps.size and not room.lamp(number).has_power
+  require wait_ms >= room.lamp(number).startup.fade_ms
+  claim succeeds and result
+
+  room.switch_power([number], true)
+  wanted = room.lamp(number).requested()
+  room.advance(wait_ms)
+  spec faded = room
+  room.set([number], wanted.as_change(), 0)
   proof_only(room.has_drives_of(faded))
 }
