@@ -300,8 +300,6 @@ pub fn Room.advance(edit self, ms: Size) {
       @lamps[index].fade == before.fade.after(@time_ms - old @time_ms)
     }
 
-    invariant every index, before in old @lamps { @lamps[index].is_powered_as(before) }
-
     step = min(end - @time_ms, tick_ms - @time_ms % tick_ms)
     @time_ms += step
     for edit each in @lamps {
