@@ -1,5 +1,10 @@
 # Notes
 
+## Open question
+Should a reset also forget the commands that the room remembers? Its ticket wants a test to get a new server's answers "whatever ran before it", but doesn't lift rule 8. So rule 8 wins, and they're kept. Otherwise a late copy from one test would be carried out in the next, and a late copy of the reset would wipe that test's room. For up to 30 real seconds, that leaves two differences from a new server:
+- A command with an `id` is still a repeat if the same socket sent the same datagram before the reset. That goes for a `reset` too. A suite avoids it by never reusing an id.
+- The earlier commands still count toward the 16,777,216 bytes, so a new one can be `busy`. If they didn't, there would be no limit to what's remembered.
+
 ## Rules that must always hold
 Those of rules 1 to 14 that are about light or fades hold for every lamp that has power.
 
@@ -22,6 +27,8 @@ Those of rules 1 to 14 that are about light or fades hold for every lamp that ha
 17. A startup's fade ends on exactly the drive levels of a direct command, and interrupting it with another fade causes no jump.
 18. Someone at the wall can always get light: a lamp whose power returns at most 5,000 ms of the room's time after it last returned uses the factory's startup.
 19. A scene is never saved from an offline lamp.
+20. Straight after a reset, the reports and the scenes are exactly those of a newly started server with the same options.
+21. On a manual clock, a test gives the same answers after a reset as on a newly started server, whatever ran before it, except where rule 8 makes a command a repeat or `busy`.
 
 ## Other rules
 - A left-out part that's already exactly at its target has no fade left. One that only reads as its target goes on. A named part takes the whole `fade_ms`, even if it has nowhere to go, so the report has `fade` for that long.
@@ -34,9 +41,9 @@ Those of rules 1 to 14 that are about light or fades hold for every lamp that ha
 - An unknown field is refused. There's no reply to a datagram that's too long, isn't a JSON object with an `op`, is nested very deeply, or has a name twice.
 - A whole number, such as `kelvin` or `fade_ms`, is refused if it's written with a point or an exponent.
 - 100.64.0.0/10, which carriers and some VPNs use, doesn't count as local, and nor does a global IPv6 address.
-- The 30 seconds for a repeat are real ones, even on a manual clock. A repeat's reply shows the room as it is now. A refused command takes up none of the limit, and is tried afresh.
+- The 30 seconds for a repeat are real ones, even on a manual clock, and a reset neither ends nor restarts them. A repeat's reply shows the room as it is now. A refused command takes up none of the limit, and is tried afresh.
 - A room holds 150 scenes, whose names have 1 to 64 bytes and are compared exactly. The four that it starts with can be replaced or deleted.
-- Recalling a scene leaves alone the lamps that it wasn't saved from, and reports on every lamp, as `ambient` and `advance` do.
+- Recalling a scene leaves alone the lamps that it wasn't saved from, and reports on every lamp, as `ambient`, `advance` and `reset` do.
 - Restoring the power of a lamp that has it isn't a return, so it doesn't count toward the 5,000 ms.
 - Once a quick return has used the factory's startup, that's what the lamp has `requested`, so it's what "as before" means at the next cut.
 - A startup names both parts, so its color is there at once, and the report has `fade` for the whole `fade_ms`, even at brightness 0.
