@@ -26,6 +26,7 @@ pub type Command =
   | age(SetAge)
   | power(SwitchPower)
   | set_startup(SetStartup)
+  | reset
 
 pub Command is Json { tag = :member("op") }
 

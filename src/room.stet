@@ -1,4 +1,4 @@
-// The room of lamps. It has a time of its own, which only `advance` moves.
+// The room of lamps. It has a time of its own, which only `advance` and `reset` move.
 import random
 import ./fade { FadeMs }
 import ./heat { Ambient, tick_ms }
@@ -20,6 +20,7 @@ pub data UnknownLamp { number: Int }
 pub data LampOffline { number: Int }
 
 pub type Room {
+  seed: Int,
   lamps: List<Lamp>,
   pub scenes: Scenes,
   pub readonly time_ms: Size = 0,
@@ -30,10 +31,14 @@ pub type Room {
 pub fn Room.new(lamp_count: LampCount, seed: Int) -> Room {
   var rng = random.new(seed)
   Room {
+    seed,
     lamps: List.filled_by(lamp_count, _ => Lamp.new(edit rng)),
     scenes: Scenes.presets(lamp_numbers(lamp_count)),
   }
 }
+
+// The room is built afresh, so that no part of it can be overlooked.
+pub fn Room.reset(edit self) { self = Room.new(@lamps.size, @seed) }
 
 fn lamp_numbers(count: Size) -> List<Int> {
   claim result == range_list(1, count + 1)

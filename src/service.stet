@@ -130,7 +130,7 @@ fn apply(edit room: Room, command: Command) {
       and (old room).scenes.can_save(scene.name)
     :recall_scene(scene) => (old room).scenes.find(scene.name) is not none
     :delete_scene(scene) => (old room).scenes.find(scene.name) is not none
-    :status(_) | :list_scenes | :advance(_) | :ambient(_) => true
+    :status(_) | :list_scenes | :advance(_) | :ambient(_) | :reset => true
   }
 
   // The room is told just what the caller asked for.
@@ -145,13 +145,19 @@ fn apply(edit room: Room, command: Command) {
     :delete_scene(scene) => room.scenes.find(scene.name) is none
     :advance(span) => Room.advance(ms: span.ms) called
     :ambient(air) => room.ambient == air.ambient()
+    :reset => Room.reset called
     :status(_) | :list_scenes => identical(room, old room)
   }
 
   // And nothing else happens to its clock, its air, its scenes or its lamps.
-  claim room.time_ms - (old room).time_ms == if command is :advance(span) { span.ms } else { 0 }
-  claim command is :ambient(_) or room.ambient == (old room).ambient
-  claim match command {
+  claim room.time_ms == match command {
+    :advance(span) => (old room).time_ms + span.ms
+    :reset => 0
+    else => (old room).time_ms
+  }
+
+  claim command is :ambient(_) | :reset or room.ambient == (old room).ambient
+  claim command is :reset or match command {
     :save_scene(scene) => room.scenes.differs_only_at((old room).scenes, scene.name)
     :delete_scene(scene) => room.scenes.differs_only_at((old room).scenes, scene.name)
     else => identical(room.scenes, (old room).scenes)
@@ -161,6 +167,7 @@ fn apply(edit room: Room, command: Command) {
     == if command is :set(_) | :recall_scene(_) | :age(_) { 1 } else { 0 }
   claim Room.switch_power.calls.size == if command is :power(_) { 1 } else { 0 }
   claim Room.set_startup.calls.size == if command is :set_startup(_) { 1 } else { 0 }
+  claim Room.reset.calls.size == if command is :reset { 1 } else { 0 }
 
   // Starting a fade never causes a jump.
   claim if command is :set(light) and light.fade_ms > 0 { room.has_drives_of(old room) }
@@ -177,6 +184,7 @@ fn apply(edit room: Room, command: Command) {
     :age(age) => room.set_age(age.lamps, age.hours)
     :power(power) => room.switch_power(power.lamps, power.on)
     :set_startup(given) => room.set_startup(given.lamps, given.startup())
+    :reset => room.reset()
   }
 }
 
@@ -192,7 +200,7 @@ fn describe(room: Room, command: Command) -> Reply {
     :power(power) => reply.lamps(room, room.select(power.lamps))
     :set_startup(given) => reply.lamps(room, room.select(given.lamps))
     :list_scenes | :save_scene(_) | :delete_scene(_) => Reply { scenes: room.scenes.names() }
-    :recall_scene(_) | :advance(_) | :ambient(_) => reply.lamps(room, room.select(none))
+    :recall_scene(_) | :advance(_) | :ambient(_) | :reset => reply.lamps(room, room.select(none))
   }
 }
 
