@@ -98,6 +98,9 @@ fn State.carry_out(edit self, id: Int?, command: Command, sent: Sent, now: Monot
       and apply.calls.size + describe.calls.size == 0
   }
 
+  // A manual clock stays manual, and a real one real.
+  claim (@synced_at is none) == (old @synced_at is none)
+
   claim @recent.keeps_fresh(old @recent, now)
   claim before apply(_, applied) { identical(applied, command) }
 
@@ -106,7 +109,13 @@ fn State.carry_out(edit self, id: Int?, command: Command, sent: Sent, now: Monot
   claim if succeeds { answers(result, command, @room) }
 
   is_repeat = id is not none and not command.is_query() and not @recent.add(sent, now)
-  if not is_repeat { apply(edit @room, command) }
+  if not is_repeat {
+    apply(edit @room, command)
+
+    // The part of a millisecond that `catch_up` kept is from before the reset.
+    if command is :reset and @synced_at is not none { @synced_at = now }
+  }
+
   describe(@room, command)
 }
 

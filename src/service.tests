@@ -207,3 +207,14 @@ test "the timekeeper forgets old commands while nobody is calling, and only thos
     expect shared_state.read(Shared, state => state.recent.bytes) == 0
   }
 }
+
+test "a real clock starts again at the instant of a reset, but not of its repeat" {
+  with Clock = HeldClock { time: Clock.monotonic() }, Shared = new(Room.new(1, 1), false) {
+    Clock.time += 5s + 900us
+    expect ask(`{"id":1,"op":"reset"}`).time_ms == 0
+    Clock.time += 999us
+    expect ask(`{"id":1,"op":"reset"}`).time_ms == 0
+    Clock.time += 1us
+    expect ask(`{"op":"status"}`).time_ms == 1
+  }
+}
