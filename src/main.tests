@@ -426,7 +426,14 @@ type LampNumber = Int where 1 <= it <= 4
 type Few = Int where 0 <= it <= 2
 type Name = night | party
 type Caller = app | other
-type Order = dim(LampNumber, Few) | save(Name, LampNumber) | recall(Name) | delete(Name) | advance
+
+type Order =
+  | dim(LampNumber, Few)
+  | save(Name, LampNumber)
+  | recall(Name)
+  | delete(Name)
+  | advance
+  | reset
 
 data Call { caller: Caller, id: Few?, order: Order }
 
@@ -441,6 +448,7 @@ fn Call.datagram(self) -> Text {
     :recall(name) => "\"op\":\"recall_scene\",\"name\":\"{name.name}\""
     :delete(name) => "\"op\":\"delete_scene\",\"name\":\"{name.name}\""
     :advance => `"op":"advance","ms":1`
+    :reset => `"op":"reset"`
   }
 
   if @id is some(id) { "\{\"id\":{id},{fields}}" } else { "\{{fields}}" }
@@ -448,6 +456,12 @@ fn Call.datagram(self) -> Text {
 
 // A scene lists lamp numbers with their percentages.
 data Model { percents: [Int; 3], scenes: Map<Name, List<(Int, Int)>>, time_ms: Int }
+
+fn Model.new() -> Model {
+  var model = Model { percents: [0; 3], scenes: Map(), time_ms: 0 }
+  model.scenes[:night] = [(1, 2), (2, 2), (3, 2)]
+  model
+}
 
 // Returns false if the order is refused.
 fn Model.obey(edit self, order: Order) -> Bool {
@@ -461,6 +475,7 @@ fn Model.obey(edit self, order: Order) -> Bool {
     }
     :delete(name) => return @scenes.swap_remove(name) is not none
     :advance => @time_ms += 1
+    :reset => self = Model.new()
   }
 
   true
@@ -469,8 +484,7 @@ fn Model.obey(edit self, order: Order) -> Bool {
 fn expect_as_modeled(actions: [Action]) {
   with_room(() => {
     udp_connect_to("other", 8090)
-    var model = Model { percents: [0; 3], scenes: Map(), time_ms: 0 }
-    model.scenes[:night] = [(1, 2), (2, 2), (3, 2)]
+    var model = Model.new()
     var calls = List<Call>(), done_at = Map<Call, Int>(), seconds = 0
     for action in actions {
       call = match action {
@@ -924,5 +938,34 @@ test "a real clock runs on from 0 after a reset" {
     expect ask(`{"op":"reset"}`).time_ms == 0
     scenarios.wait(1s)
     expect ask(`{"op":"status"}`).time_ms is some(1000..=1100)
+  })
+}
+
+test "a late copy from before a reset isn't carried out after it, nor is one of the reset" {
+  with_room(() => {
+    udp_connect_to("other", 8090)
+    earlier = `{"id":1,"op":"set","brightness":80}`
+    expect ask(earlier).ok and ask(`{"id":2,"op":"reset"}`, "other").ok
+    expect reports(earlier)[0].requested.brightness == 0
+
+    expect ask(`{"id":3,"op":"set","brightness":30}`).ok
+    expect online_reports(ask(`{"id":2,"op":"reset"}`, "other"))[0].requested.brightness == 30
+  })
+}
+
+test "a reset comes wholly before or after the commands that others send at the same time" {
+  with_room(() => {
+    _ = advance(1000)
+    datagrams = [`{"op":"advance","ms":1}`, `{"op":"reset"}`, `{"op":"advance","ms":1}`]
+    for index in 0..3 { udp_connect_to("app-{index}", 8090) }
+    replies = simulate(only: [], () => tasks.map_index(3, index => {
+      ask(datagrams[index], "app-{index}")
+    }))
+
+    expect replies[1].time_ms == 0
+    times = replies.filter_map(answer => answer.time_ms).sorted()
+    expect (times, ask(`{"op":"status"}`).time_ms) is ([0, 1, 2], some(2))
+      | ([0, 1, 1001], some(1))
+      | ([0, 1001, 1002], some(0))
   })
 }

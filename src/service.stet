@@ -13,6 +13,7 @@ import ./scenes { SceneRefusal }
 pub shared port Shared = SharedState<State>
 
 // `synced_at` is the real time that the room has caught up with. It's none for a manual clock.
+// `recent` outlasts a reset, or a late copy from one test would be carried out in the next.
 pub type State { room: Room, synced_at: MonotonicTime?, recent: Recent = Recent.new() }
 
 pub fn new(take room: Room, has_manual_clock: Bool) -> SharedState<State> {

@@ -218,3 +218,20 @@ test "a real clock starts again at the instant of a reset, but not of its repeat
     expect ask(`{"op":"status"}`).time_ms == 1
   }
 }
+
+test "a reset without an id works in a busy room, which stays busy for just its 30 seconds" {
+  with Clock = HeldClock { time: Clock.monotonic() }, Shared = new(Room.new(2, 1), true) {
+    fill_memory()
+    Clock.time += 29_999ms
+    expect ask(`{"id":5000,"op":"reset"}`).error?.code == :busy
+    expect requested_brightnesses() == [10, 10]
+    expect ask(`{"op":"reset"}`).ok and ask(longest_command(1)).ok
+
+    late = `{"id":5001,"op":"set","brightness":70}`
+    expect ask(late).error?.code == :busy
+    expect requested_brightnesses() == [0, 0]
+    Clock.time += 1ms
+    expect ask(late).ok
+    expect requested_brightnesses() == [70, 70]
+  }
+}
