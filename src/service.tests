@@ -1,3 +1,4 @@
+import format
 import ./dimmer
 import ./helpers { OnlineReport, online_reports }
 import ./reply { SettingReport }
@@ -233,5 +234,40 @@ test "a reset without an id works in a busy room, which stays busy for just its 
     Clock.time += 1ms
     expect ask(late).ok
     expect requested_brightnesses() == [70, 70]
+  }
+}
+
+fn answer_to(command: Command) -> Text {
+  datagram = json.encode(request.Request { id: none, command: format.Flat { value: command } })
+  json.encode(ask(datagram))
+}
+
+// It ends by looking at all that's left, including what only a return of the power shows.
+fn play_test(commands: [Command]) -> List<Text> {
+  var answers = commands.map(command => answer_to(command))
+  for datagram in [
+    `{"op":"status"}`,
+    `{"op":"list_scenes"}`,
+    `{"op":"set_startup","brightness":30}`,
+    `{"op":"power","on":false}`,
+    `{"op":"power","on":true}`,
+    `{"op":"recall_scene","name":"night"}`,
+  ] {
+    answers.push(json.encode(ask(datagram)))
+  }
+
+  answers
+}
+
+test "a test gets a new server's answers after a reset, whatever ran before it" (
+  seed: Int,
+  earlier: [Command],
+  commands: [Command],
+) {
+  with Shared = new(Room.new(2, seed), true) {
+    when_new = play_test(commands)
+    for command in earlier { _ = answer_to(command) }
+    expect ask(`{"op":"reset"}`).ok
+    expect play_test(commands) == when_new
   }
 }

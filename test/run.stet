@@ -76,6 +76,19 @@ fn try_full_memory(socket: net.Socket) {
   if repeated.at("requested").at("brightness").float() != 20.0 { panic("a repeat was carried out") }
 }
 
+// By now the lamps are hot and old, and the room has all the scenes and commands that it can hold.
+fn try_reset(socket: net.Socket) {
+  reply = ask(socket, `{"op":"reset"}`)
+  if reply.at("time_ms").int() != 0 { panic("the clock wasn't put back") }
+  if reply.at("lamps").item(99).at("celsius").float() != 25.0 { panic("the last lamp stayed hot") }
+
+  first_scene = ask(socket, `{"op":"list_scenes"}`).at("scenes").item(0)
+  if first_scene.text() != "daylight" { panic("a saved scene was left behind") }
+
+  _ = tasks.sleep(1s)
+  if ask(socket, `{"op":"status"}`).at("time_ms").int() < 1000 { panic("the clock stopped") }
+}
+
 fn main() {
   program = Env.get("PROGRAM") else panic("PROGRAM isn't set")
   port = settings.port("PORT") else panic("PORT isn't set")
@@ -89,5 +102,6 @@ fn main() {
   try_power_cut(socket)
   try_longest_scene_list(socket)
   try_full_memory(socket)
+  try_reset(socket)
   if exec.stop(server, :term, 10s) is not :exited(0) { panic("the server didn't stop cleanly") }
 }
