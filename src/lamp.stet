@@ -37,6 +37,16 @@ pub fn Lamp.new(edit rng: random.Rng) -> Lamp {
   Lamp { grades: emitter.tabulate(_ => emitter.random_grade(edit rng)) }
 }
 
+pub spec fn Lamp.is_new(self) -> Bool {
+  @has_power
+    and @requested() == Setting { color: Color { x: 4599, y: 4106 }, brightness: 0 }
+    and @fade.remaining_ms() == 0
+    and @temperature() == 2500
+    and Emitter.all.all(each => @age_hours(each) == 0)
+    and @startup == startup.factory
+    and @last_return_ms is none
+}
+
 // Without power, this stays as it was when the power went.
 pub fn Lamp.requested(self) -> Setting { @fade.target() }
 

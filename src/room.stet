@@ -29,6 +29,8 @@ pub type Room {
 
 // The same seed gives the same lamps.
 pub fn Room.new(lamp_count: LampCount, seed: Int) -> Room {
+  claim result.has_options(lamp_count, seed)
+
   var rng = random.new(seed)
   Room {
     seed,
@@ -38,7 +40,26 @@ pub fn Room.new(lamp_count: LampCount, seed: Int) -> Room {
 }
 
 // The room is built afresh, so that no part of it can be overlooked.
-pub fn Room.reset(edit self) { self = Room.new(@lamps.size, @seed) }
+pub fn Room.reset(edit self) {
+  // It's the very room that a server with the same options starts with.
+  claim every lamp_count: LampCount, seed: Int {
+    if (old self).has_options(lamp_count, seed) { identical(self, Room.new(lamp_count, seed)) }
+  }
+
+  // Nothing is left of the test before.
+  claim @time_ms == 0 and @ambient == 2500
+  claim every each in @lamps { each.is_new() }
+
+  self = Room.new(@lamps.size, @seed)
+}
+
+pub spec fn Room.has_options(self, lamp_count: Int, seed: Int) -> Bool {
+  @lamps.size == lamp_count and @seed == seed
+}
+
+pub spec fn Room.has_options_of(self, other: Room) -> Bool {
+  @has_options(other.lamps.size, other.seed)
+}
 
 fn lamp_numbers(count: Size) -> List<Int> {
   claim result == range_list(1, count + 1)

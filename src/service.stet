@@ -7,7 +7,7 @@ import tasks
 import ./recent { Busy, Recent, Sent }
 import ./reply { Reply }
 import ./request { Command }
-import ./room { LampOffline, Room, UnknownLamp }
+import ./room { LampCount, LampOffline, Room, UnknownLamp }
 import ./scenes { SceneRefusal }
 
 pub shared port Shared = SharedState<State>
@@ -155,7 +155,9 @@ fn apply(edit room: Room, command: Command) {
     :delete_scene(scene) => room.scenes.find(scene.name) is none
     :advance(span) => Room.advance(ms: span.ms) called
     :ambient(air) => room.ambient == air.ambient()
-    :reset => Room.reset called
+    :reset => every lamp_count: LampCount, seed: Int {
+      if (old room).has_options(lamp_count, seed) { identical(room, Room.new(lamp_count, seed)) }
+    }
     :status(_) | :list_scenes => identical(room, old room)
   }
 
@@ -178,6 +180,9 @@ fn apply(edit room: Room, command: Command) {
   claim Room.switch_power.calls.size == if command is :power(_) { 1 } else { 0 }
   claim Room.set_startup.calls.size == if command is :set_startup(_) { 1 } else { 0 }
   claim Room.reset.calls.size == if command is :reset { 1 } else { 0 }
+
+  // No command changes what a reset goes back to.
+  claim room.has_options_of(old room)
 
   // Starting a fade never causes a jump.
   claim if command is :set(light) and light.fade_ms > 0 { room.has_drives_of(old room) }
