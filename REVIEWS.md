@@ -27,3 +27,34 @@ These gaps are deliberate or harmless so far, but could surprise a user.
 - **A sunrise sent as two commands loses its color fade.** Set a dark lamp to 2000 K. Fade it to 6500 K in 600000 ms, and then to brightness 100 in the same time. A minute later it's at 10% and already at 6500 K. The rule for a dark lamp's color says so.
 - **Saving a scene from no lamps empties it.** `{"op":"save_scene","name":"night","lamps":[]}` is ok, and replaces `night` with a scene whose recall is ok and does nothing.
 - **Two kinds of IPv6 address count as local if they wrap a private IPv4 one:** 6to4, as in `2002:c0a8:101::1`, and NAT64, as in `64:ff9b::10.0.0.1`. NOTES.md says that a global IPv6 address doesn't count. Neither should be routed on the internet, and both kinds are refused if they wrap 8.8.8.8.
+
+## 2027-01-08, at 6dbd455
+
+### What was tried
+This one looked where the review above didn't. All of it was on the built server over loopback, so listening on every interface and forged senders weren't tried.
+- The options' limits, the largest and smallest seeds, IPv6 and IPv4-mapped addresses, a second server on the same port, and SIGTERM with work waiting. Also about 50 datagrams of the wrong shape, such as two colors in one, escaped names and trailing bytes.
+- 16 million reports of reachable colors from 5% to 30%, mostly near corners and edges, on cold, hot, new and worn lamps. None was over 0.001 off.
+- Every kelvin, and about 50,000 sRGB colors against a separate conversion. Ten hours of heat and wear against a separate model agreed to 0.03 °C and to the hour.
+- 1,500 advances, each against the same time in nine pieces. The last replies were the same.
+- 150 s on the real clock with 100 lamps and 1,000 datagrams a second, among them refusals, resets, and 45,000 copies sent on both sides of their 30 seconds. Each copy was treated rightly, and the clock kept time to a millisecond.
+- 20,000 resets among saved and deleted scenes, which left nothing behind and ended at 3 MB.
+- Long queues of `advance`, which found the bug below. The slowest ten minutes for 100 lamps took 0.36 s, in colors too dim to mix.
+
+### Bug: a prompt repeat is carried out again if the server has a long queue
+**Input.** Start with `--manual-clock --lamps 100 --listen 127.0.0.1:9000`, and set 4000 K at 50. Caller A sends these, and waits for each reply:
+
+    {"id":1,"op":"set","lamps":[1],"brightness":80}
+    {"op":"set","lamps":[1],"brightness":0}
+
+Caller B then skips three days, by sending `{"op":"advance","ms":600000}` 432 times without waiting. A at once sends its first datagram again, from the same socket, 3 ms after it first sent it.
+
+**Right answer.** It's a repeat, so lamp 1 stays at 0. README.md says that it's safe to send a command with an `id` again. The ticket on repeats (e5f9427) calls it a fault when another caller's traffic lets such a copy relight the lamp, and its case 5 counts the 30 seconds up to when the copy is *sent*. The two runs of the command are over 30 seconds apart, so the narrowest reading of rule 8 holds, but no caller can keep within that by resending sooner.
+
+**What it did.** The reply came after 57 s, with `"ok":true` and lamp 1 back at 80. It also happened with 288 advances (41 s), and not with 144 (18 s).
+
+One caller can do it alone. Send the 432 advances with ids 0 to 431, and after 5 s send the unanswered ones once more, as README.md advises. `time_ms` should end at 259200000. It ended at 497400000, since all 397 copies were carried out too, and every reply to them was `"ok":true`. With 144 advances it ended where it should.
+
+### For the owner to decide
+- **A late copy of a refused command can act in the next test.** Delete `reading`, and send `{"id":2,"op":"recall_scene","name":"reading"}`, which gets `unknown_scene`. Reset, and send that datagram again: the fresh room lights up at 70. NOTES.md says that a refused command is tried afresh, but README.md's "a late copy can't act in the next test" doesn't mention it.
+- **One caller can hold up all the others.** In the bug above, 12 KB of requests left caller A without a reply for 57 s, and nothing was refused as `busy`.
+- **`"lamps":null` means every lamp.** `{"op":"power","on":false,"lamps":null}` cuts the whole room, so an app that has lost its selection gets no error. `"fade_ms":null` is refused.
