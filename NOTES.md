@@ -1,10 +1,5 @@
 # Notes
 
-## Open question
-Should a reset also forget the commands that the room remembers? Its ticket wants a test to get a new server's answers "whatever ran before it", but doesn't lift rule 8. So rule 8 wins, and they're kept. Otherwise a late copy from one test would be carried out in the next, and a late copy of the reset would wipe that test's room. For up to 30 real seconds, that leaves two differences from a new server:
-- A command with an `id` is still a repeat if the same socket sent the same datagram before the reset. That goes for a `reset` too. A suite avoids it by never reusing an id.
-- The earlier commands still count toward the 16,777,216 bytes, so a new one can be `busy`. If they didn't, there would be no limit to what's remembered.
-
 ## Rules that must always hold
 Those of rules 1 to 14 that are about light or fades hold for every lamp that has power.
 

@@ -277,6 +277,15 @@ test "a color fade goes on in the dark, until a command finds the lamp dark" {
   })
 }
 
+test "a sunrise in two commands keeps its color fade if it starts from 0.01" {
+  with_room(() => {
+    _ = set(`"color":{"xy":[0.5,0.4]},"brightness":0.01`)
+    _ = set(`"color":{"xy":[0.3,0.3]},"fade_ms":600000`)
+    _ = set(`"brightness":100,"fade_ms":600000`)
+    expect advance(60_000).fade == fade_at((0.48, 0.39), 10, 540_000)
+  })
+}
+
 test "switching off ends a wake-up fade, whose color is already at its target" {
   with_room(() => {
     _ = set(`"color":{"kelvin":2700},"brightness":100,"fade_ms":1200000`)
@@ -950,6 +959,15 @@ test "a late copy from before a reset isn't carried out after it, nor is one of 
 
     expect ask(`{"id":3,"op":"set","brightness":30}`).ok
     expect online_reports(ask(`{"id":2,"op":"reset"}`, "other"))[0].requested.brightness == 30
+  })
+}
+
+test "a late copy of a refused command can act after a reset" {
+  with_room(() => {
+    refused = `{"id":2,"op":"recall_scene","name":"reading"}`
+    expect ask(`{"op":"delete_scene","name":"reading"}`).ok and not ask(refused).ok
+    _ = reset()
+    expect reports(refused)[0].requested.brightness == 70
   })
 }
 
