@@ -1,6 +1,6 @@
 // These tests run the real main on a simulated network and clock.
 import json
-import server/scenarios { checkpoint, send_sigterm, udp_connect_to, write_bytes }
+import server/scenarios { checkpoint, send_sigterm, udp_connect_to, udp_listen_at, write_bytes }
 import ./helpers { OnlineReport, online_reports }
 import ./reply { FadeReport, Hundredths, LampReport, Reply, SettingReport, StartupReport, Xy }
 
@@ -426,6 +426,29 @@ test "a retry succeeds if the first try did, and is tried afresh if that was ref
     for _ in 0..2 { expect ask(`{"id":1,"op":"delete_scene","name":"night"}`).ok }
     for _ in 0..2 {
       expect not ask(`{"id":2,"op":"recall_scene","name":"night"}`).ok
+    }
+  })
+}
+
+test "only the reply to a skipped command says that it's a repeat" {
+  with_room(() => {
+    delete = `{"id":1,"op":"delete_scene","name":"night"}`
+    expect send(delete) == `{"id":1,"ok":true,"scenes":["daylight","evening","reading"]}`
+    expect send(delete)
+      == `{"id":1,"ok":true,"repeat":true,"scenes":["daylight","evening","reading"]}`
+
+    unknown = `{"id":4,"op":"recall_scene","name":"night"}`
+    for datagram in [
+      `{"id":2,"op":"status"}`,
+      `{"id":3,"op":"list_scenes"}`,
+      `{"op":"set","brightness":10}`,
+      unknown,
+    ] {
+      for _ in 0..2 {
+        answer = send(datagram)
+        expect answer.contains(if datagram == unknown { "unknown_scene" } else { `"ok":true` })
+        expect not answer.contains("repeat")
+      }
     }
   })
 }
@@ -959,6 +982,36 @@ test "a late copy from before a reset isn't carried out after it, nor is one of 
 
     expect ask(`{"id":3,"op":"set","brightness":30}`).ok
     expect online_reports(ask(`{"id":2,"op":"reset"}`, "other"))[0].requested.brightness == 30
+  })
+}
+
+// Opens a new socket on the port that the last one had.
+fn reopen_app() {
+  scenarios.close("app")
+  udp_listen_at("app", 5000)
+  udp_connect_to("app", 8090)
+}
+
+test "a test that reuses a port and its ids is told that its commands were repeats" {
+  with_room(lamp_count: 6, () => {
+    datagrams = [
+      `{"id":1,"op":"reset"}`,
+      `{"id":2,"op":"set","color":{"kelvin":4000},"brightness":100}`,
+      `{"id":3,"op":"advance","ms":600000}`,
+    ]
+
+    reopen_app()
+    for datagram in datagrams { expect not send(datagram).contains("repeat") }
+
+    reopen_app()
+    for index, datagram in datagrams {
+      answer = send(datagram)
+      expect answer.starts_with("\{\"id\":{index + 1},\"ok\":true,\"repeat\":true,")
+      expect answer.contains(`"time_ms":600000,`) and status_of(1).celsius == 81.87
+    }
+
+    answer = send(`{"id":4,"op":"reset"}`)
+    expect answer.starts_with(`{"id":4,"ok":true,"time_ms":0,`) and status_of(1).celsius == 25
   })
 }
 
