@@ -533,7 +533,9 @@ fn expect_as_modeled(actions: [Action]) {
       is_repeat = done_at.get(call) is some(then) and seconds - then < 30
       is_obeyed = not is_repeat and model.obey(call.order)
       if is_obeyed and call.id is not none { done_at[call] = seconds }
-      expect ask(call.datagram(), call.caller.name).ok == (is_repeat or is_obeyed)
+      answer = ask(call.datagram(), call.caller.name)
+      expect answer.ok == (is_repeat or is_obeyed)
+      expect answer.repeat == if is_repeat { true } else { none }
 
       status = ask(`{"op":"status"}`)
       expect status.time_ms == model.time_ms

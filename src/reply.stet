@@ -18,6 +18,7 @@ pub type Xy = (TenThousandths, TenThousandths)
 pub data Reply {
   id: Int? = none,
   ok: Bool = true,
+  repeat: Bool? = none,
   error: Problem? = none,
   time_ms: Int? = none,
   ambient_celsius: Hundredths? = none,

@@ -52,6 +52,16 @@ pub fn respond(sender: addr.Endpoint, datagram: [u8]) -> Text? {
     }
   }
 
+  // A refusal never has `repeat`, and any other reply has it just as that test decided.
+  claim if result is some(text) {
+    json.try_decode<Reply>(text) is some(told)
+      and if told.ok {
+        last State.carry_out returned decided and told.repeat == decided.repeat
+      } else {
+        told.repeat is none
+      }
+  }
+
   (id, answer) = match request.parse(datagram) {
     :valid(id, command) => (id, run(id, command, Sent { sender, datagram }))
     :invalid(id, reason) => (id, reply.problem(:bad_request, reason))
@@ -104,6 +114,15 @@ fn State.carry_out(edit self, id: Int?, command: Command, sent: Sent, now: Monot
 
   claim @recent.keeps_fresh(old @recent, now)
   claim before apply(_, applied) { identical(applied, command) }
+
+  // The caller is told just when its command was skipped, and only a repeat is skipped.
+  claim if succeeds {
+    result.repeat == if apply.calls.size == 0 { true } else { none }
+  }
+
+  claim if succeeds and result.repeat is not none {
+    id is not none and not is_looking and (old @recent).time_of(sent) is not none
+  }
 
   // It adds no refusal of its own.
   claim fails == (Recent.add failed _ or apply failed _ or describe failed _)
