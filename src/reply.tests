@@ -17,6 +17,7 @@ test "a reply about the most lamps fits in a datagram, with every field at its w
 
   answer = Reply {
     id: Int.min_value(),
+    repeat: true,
     time_ms: Int.max_value(),
     ambient_celsius: -40,
     lamps: List.filled(room.max_lamps, widest),

@@ -86,7 +86,7 @@ fn run(id: Int?, command: Command, sent: Sent) -> Reply {
   }
 }
 
-// A repeat isn't carried out, and is told how things stand now.
+// A repeat isn't carried out. It's told so, and how things stand now.
 fn State.carry_out(edit self, id: Int?, command: Command, sent: Sent, now: MonotonicTime) -> Reply {
   spec is_looking = command is :status(_) | :list_scenes
 
@@ -136,7 +136,7 @@ fn State.carry_out(edit self, id: Int?, command: Command, sent: Sent, now: Monot
     if command is :reset and @synced_at is not none { @synced_at = now }
   }
 
-  describe(@room, command)
+  Reply { ..describe(@room, command), repeat: if is_repeat { true } else { none } }
 }
 
 // What's left of a millisecond is kept for next time, or frequent requests would slow the clock.
