@@ -1,23 +1,7 @@
 // Tries the built server on a real socket, with the largest room.
-import exec
-import json
 import net
-import settings
 import tasks
-
-fn exchange(socket: net.Socket, request: Str) -> json.Doc {
-  if Udp.write(socket, request) is not :sent { panic("a request couldn't be sent") }
-  var bytes = List<u8>()
-  received = tasks.limit_waits(30s, () => Udp.receive(socket, edit bytes, 65_507))
-  if received is not :ok(_, _) { panic("no reply came") }
-  json.parse(bytes)
-}
-
-fn ask(socket: net.Socket, request: Str) -> json.Doc {
-  reply = exchange(socket, request)
-  if not reply.at("ok").bool() { panic("a request was refused") }
-  reply
-}
+import ./caller { ask, exchange }
 
 fn try_largest_room(socket: net.Socket) {
   _ = ask(socket, `{"op":"age","hours":1000000}`)
@@ -90,18 +74,12 @@ fn try_reset(socket: net.Socket) {
 }
 
 fn main() {
-  program = Env.get("PROGRAM") else panic("PROGRAM isn't set")
-  port = settings.port("PORT") else panic("PORT isn't set")
-  command = exec.any_program(program, ["--listen", "127.0.0.1:{port}", "--lamps", "100"])
-  :started(server) = exec.start(command, exec.Start { output: :pipe, error: :inherit })
-    else panic("the server didn't start")
-  if Exec.stream(server, :output)?.next() is none { panic("the server didn't start") }
-
-  :ok(socket) = Udp.connect("127.0.0.1", port) else panic("there's no socket to call from")
-  try_largest_room(socket)
-  try_power_cut(socket)
-  try_longest_scene_list(socket)
-  try_full_memory(socket)
-  try_reset(socket)
-  if exec.stop(server, :term, 10s) is not :exited(0) { panic("the server didn't stop cleanly") }
+  caller.with_server(["--lamps", "100"], () => {
+    socket = caller.connect()
+    try_largest_room(socket)
+    try_power_cut(socket)
+    try_longest_scene_list(socket)
+    try_full_memory(socket)
+    try_reset(socket)
+  })
 }
