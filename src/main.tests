@@ -552,6 +552,18 @@ test "a repeat is forgotten 30 real seconds after it was carried out, however of
   expect_as_modeled([:call(tick), :pause, :resend(0), :pause, :resend(0), :resend(0)])
 }
 
+test "a copy that comes while the server is frozen is a repeat, however long that lasts" {
+  with_room(() => {
+    datagram = `{"id":1,"op":"advance","ms":1}`
+    expect ask(datagram).time_ms == 1
+    scenarios.wait(25s)
+    scenarios.main_host().pause(1m)
+    waited = json.decode<Reply>(write_bytes("app", datagram, 2m).bytes())
+    expect waited.repeat == true and waited.time_ms == 1
+    expect ask(datagram).time_ms == 2
+  })
+}
+
 test "a refused command works when it's resent, once its scene is there" {
   expect_as_modeled([
     :call(Call { caller: :app, id: 1, order: :recall(:party) }),
