@@ -92,7 +92,9 @@ fn State.carry_out(edit self, id: Int?, command: Command, sent: Sent, now: Monot
 
   // A refusal, a query and a repeat all leave the room as it was.
   claim if fails or is_looking { identical(@room, old @room) }
-  claim if id is not none and (old @recent).is_fresh(sent, now) { identical(@room, old @room) }
+  claim if id is not none and (old @recent).time_of(sent) is not none {
+    identical(@room, old @room)
+  }
 
   // Any other command is carried out unless it's `busy`, and if it has an id, its repeats will be
   // known.
