@@ -10,7 +10,7 @@ Those of rules 1 to 14 that are about light or fades hold for every lamp that ha
 5. A fade ends on exactly the same drive levels as a direct command gives that lamp at that moment.
 6. Interrupting a fade never causes a jump: starting a fade never changes the drive levels at that instant. A command without a fade acts at once on what it names.
 7. Unless the lamp is dark, a command never changes the course of a part that it doesn't name.
-8. A request that's refused changes nothing, and a command with an id is never carried out twice within 30 seconds, whatever else has come since.
+8. A request that's refused changes nothing, and a command with an id is never carried out again for a copy that arrives within 30 seconds, whatever else has come since, and however long the copy waits.
 9. A lamp is as bright as asked unless it reports a limit, and then it dims its mix only as far as it must.
 10. A command reaches just the chosen lamps, and each report is true of the lamp that it names.
 11. No color, heat or age of one lamp can stop the room's clock.
@@ -37,7 +37,7 @@ Those of rules 1 to 14 that are about light or fades hold for every lamp that ha
 - An unknown field is refused. There's no reply to a datagram that's too long, isn't a JSON object with an `op`, is nested very deeply, or has a name twice.
 - A whole number, such as `kelvin` or `fade_ms`, is refused if it's written with a point or an exponent.
 - 100.64.0.0/10, which carriers and some VPNs use, doesn't count as local, and nor does a global IPv6 address.
-- The 30 seconds for a repeat are real ones, even on a manual clock, and a reset neither ends nor restarts them. A repeat's reply shows the room as it is now. A refused command takes up none of the limit, and is tried afresh.
+- The 30 seconds for a repeat are real ones, even on a manual clock, and a reset neither ends nor restarts them. They count from when the command's turn began. A repeat's reply shows the room as it is now. A refused command takes up none of the limit, and is tried afresh.
 - A room holds 150 scenes, whose names have 1 to 64 bytes and are compared exactly. The four that it starts with can be replaced or deleted.
 - Recalling a scene leaves alone the lamps that it wasn't saved from, and reports on every lamp, as `ambient`, `advance` and `reset` do.
 - Restoring the power of a lamp that has it isn't a return, so it doesn't count toward the 5,000 ms.

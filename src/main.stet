@@ -5,6 +5,7 @@ import io
 import net
 import serving
 import tasks
+import ./recent
 import ./request
 import ./room { LampCount, Room }
 import ./service { Shared }
@@ -17,18 +18,56 @@ data Options is cli.Cli {
   manual_clock: Bool,    // time passes only when a caller advances it
 }
 
+// With a lower limit, a socket that drops many long datagrams in a row would say that it's empty.
+const max_udp_size = 65_535
+
+// A command is forgotten in just one way.
+claim never uses recent.Recent.forget_old except [service.forget_old]
+claim never uses service.forget_old except [receive_or_forget]
+
 data Datagram { sender: net.Peer, bytes: List<u8> }
 
 // A sender's address can be forged, and replies are far larger than requests. Answering beyond
 // the local network would let anyone use this server to flood a stranger.
 fn is_served(address: addr.Addr) -> Bool { address.scope() is :loopback | :private | :link_local }
 
+// Waits no longer than until a command's 30 seconds are up, so that an idle server forgets on time.
 fn next_datagram(socket: net.Socket) -> tasks.Next<Datagram> {
+  patience = if service.next_expiry() is some(due) { due - Clock.monotonic() } else { forever }
+  if patience <= 0s { return receive_or_forget(socket) }
+
   var bytes = List<u8>()
-  match Udp.receive(socket, edit bytes, request.max_size) {
+  match tasks.limit_waits(patience, () => Udp.receive(socket, edit bytes, request.max_size)) {
     :ok(_, sender) => :ok(Datagram { sender, bytes })
-    :refused | :timed_out => :not_yet
-    :closed | :canceled | :malformed => :done
+
+    // The time limit can show as a cancel. The pool sees a real one for itself.
+    :refused | :timed_out | :canceled => :not_yet
+    :closed | :malformed => :done
+  }
+}
+
+// Nothing says when a waiting datagram came, so it may be a copy that came in time. Old commands
+// are forgotten only once there's none.
+fn receive_or_forget(socket: net.Socket) -> tasks.Next<Datagram> {
+  // The 30 seconds are counted up to a time from before the socket was found empty.
+  claim before Udp.receive_now { Clock.monotonic called }
+  claim before service.forget_old(caught_up_at) {
+    Clock.monotonic.calls.size == 1
+      and Clock.monotonic returned caught_up_at
+      and last Udp.receive_now(_, _, max_bytes) returned :empty
+      and max_bytes >= 65_527
+  }
+
+  var bytes = List<u8>()
+  now = Clock.monotonic()
+  match Udp.receive_now(socket, edit bytes, max_udp_size) {
+    :ok(size, sender) if size <= request.max_size => :ok(Datagram { sender, bytes })
+    :ok(_, _) | :refused => :not_yet
+    :closed => :done
+    :empty => {
+      service.forget_old(now)
+      :not_yet
+    }
   }
 }
 

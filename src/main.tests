@@ -552,6 +552,33 @@ test "a repeat is forgotten 30 real seconds after it was carried out, however of
   expect_as_modeled([:call(tick), :pause, :resend(0), :pause, :resend(0), :resend(0)])
 }
 
+test "an idle server forgets at 30 seconds, without waiting for a call" {
+  with_room(() => {
+    first = `{"id":1,"op":"advance","ms":1}`
+    second = `{"id":2,"op":"advance","ms":1}`
+    expect ask(first).time_ms == 1
+    scenarios.wait(29_950ms)
+    expect ask(first).repeat == true
+    scenarios.wait(100ms)
+    expect ask(first).time_ms == 2 and ask(second).time_ms == 3
+
+    scenarios.wait(30_050ms)
+    scenarios.main_host().pause(1m)
+    expect json.decode<Reply>(write_bytes("app", second, 2m).bytes()).time_ms == 4
+  })
+}
+
+test "a datagram that's too long gets no reply, even while commands wait to be forgotten" {
+  with_room(() => {
+    datagram = `{"id":1,"op":"advance","ms":1}`
+    expect ask(datagram).time_ms == 1
+    scenarios.main_host().pause(1m)
+    for _ in 0..3 { expect send(`{"op":"reset"}`.pad_end(4097)) == "" }
+    waited = json.decode<Reply>(write_bytes("app", datagram, 2m).bytes())
+    expect waited.repeat == true and waited.time_ms == 1
+  })
+}
+
 test "a copy that comes while the server is frozen is a repeat, however long that lasts" {
   with_room(() => {
     datagram = `{"id":1,"op":"advance","ms":1}`

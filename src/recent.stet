@@ -36,14 +36,14 @@ pub fn Recent.visit_tables(edit self, edit visitor: Visitor) {
 // When the command was carried out, if it's still remembered.
 pub spec fn Recent.time_of(self, sent: Sent) -> MonotonicTime? { @times.get(sent) }
 
-pub spec fn Recent.is_fresh(self, sent: Sent, now: MonotonicTime) -> Bool {
+spec fn Recent.is_fresh(self, sent: Sent, now: MonotonicTime) -> Bool {
   @time_of(sent) is some(time) and now - time < 30s
 }
 
-// Whether it still has each command that `before` had from the last 30 seconds.
-pub spec fn Recent.keeps_fresh(self, before: Recent, now: MonotonicTime) -> Bool {
+// Whether it still has each command that `before` had.
+pub spec fn Recent.keeps_all(self, before: Recent) -> Bool {
   every sent: Sent {
-    if before.is_fresh(sent, now) { @time_of(sent) == before.time_of(sent) }
+    if before.time_of(sent) is not none { @time_of(sent) == before.time_of(sent) }
   }
 }
 
@@ -54,19 +54,18 @@ pub spec fn Recent.has_room_for(self, sent: Sent) -> Bool {
 // Remembers a command. Returns false if it's a repeat. It refuses a new one rather than forget
 // another early.
 pub fn Recent.add(edit self, sent: Sent, now: MonotonicTime) -> Bool fails Busy {
-  claim if (old self).is_fresh(sent, now) { succeeds and not result }
+  claim if (old self).time_of(sent) is not none { succeeds and not result }
   claim if succeeds and (old self).time_of(sent) is none { result }
   claim if succeeds {
     @time_of(sent) == if result { now } else { (old self).time_of(sent) }
   }
 
   claim if fails { @time_of(sent) is none and not @has_room_for(sent) }
-  claim @keeps_fresh(old self, now)
+  claim @keeps_all(old self)
   claim every other: Sent {
-    other == sent or @time_of(other) is none or @time_of(other) == (old self).time_of(other)
+    other == sent or @time_of(other) == (old self).time_of(other)
   }
 
-  @forget_old(now)
   if @times.has(sent) { return false }
   if @bytes + sent.datagram.size > max_bytes { fail Busy {} }
   @times.put(sent, now)
@@ -76,14 +75,17 @@ pub fn Recent.add(edit self, sent: Sent, now: MonotonicTime) -> Bool fails Busy 
   true
 }
 
-// Forgets the commands whose 30 seconds are up.
-pub fn Recent.forget_old(edit self, now: MonotonicTime) {
+// When the oldest command's 30 seconds are up.
+pub fn Recent.next_expiry(self) -> MonotonicTime? { @times.at(try @in_order.first()) + kept_for }
+
+// Forgets the commands whose 30 seconds were up at a time when no copy was waiting.
+pub fn Recent.forget_old(edit self, caught_up_at: MonotonicTime) {
   claim every sent: Sent {
     @time_of(sent) == (old self).time_of(sent)
-      or (@time_of(sent) is none and not (old self).is_fresh(sent, now))
+      or (@time_of(sent) is none and not (old self).is_fresh(sent, caught_up_at))
   }
 
-  while @in_order.first() is some(oldest) and now - @times.at(oldest) >= kept_for {
+  while @in_order.first() is some(oldest) and caught_up_at - @times.at(oldest) >= kept_for {
     @forget_oldest()
   }
 }

@@ -27,16 +27,22 @@ fn State.visit_tables(edit self, edit visitor: Visitor) {
 }
 
 // Runs until it's canceled. Without it, the first request after a quiet night would have to wait
-// while the whole night was simulated. It forgets old commands too, since a refusal drops its
-// draft, and each one would otherwise have to forget them all again.
+// while the whole night was simulated.
 pub fn keep_time() {
   while tasks.sleep(1s) is :woke {
-    shared_state.change(Shared, (state, _) => {
-      now = Clock.monotonic()
-      state.catch_up(now)
-      state.recent.forget_old(now)
-    })
+    shared_state.change(Shared, (state, _) => state.catch_up(Clock.monotonic()))
   }
+}
+
+pub fn next_expiry() -> MonotonicTime? {
+  shared_state.read(Shared, state => state.recent.next_expiry())
+}
+
+// Every datagram that came before `caught_up_at` must have been dealt with.
+pub fn forget_old(caught_up_at: MonotonicTime) {
+  claim before Recent.forget_old(_, given) { given == caught_up_at }
+
+  shared_state.change(Shared, (state, _) => state.recent.forget_old(caught_up_at))
 }
 
 // Returns the reply to a datagram. Only requests get one, since two servers that replied to each
@@ -106,7 +112,7 @@ fn State.carry_out(edit self, id: Int?, command: Command, sent: Sent, now: Monot
   claim if Recent.add failed _ {
     id is not none
       and not is_looking
-      and not (old @recent).is_fresh(sent, now)
+      and (old @recent).time_of(sent) is none
       and not @recent.has_room_for(sent)
       and apply.calls.size + describe.calls.size == 0
   }
@@ -114,7 +120,7 @@ fn State.carry_out(edit self, id: Int?, command: Command, sent: Sent, now: Monot
   // A manual clock stays manual, and a real one real.
   claim (@synced_at is none) == (old @synced_at is none)
 
-  claim @recent.keeps_fresh(old @recent, now)
+  claim @recent.keeps_all(old @recent)
   claim before apply(_, applied) { identical(applied, command) }
 
   // The caller is told just when its command was skipped, and only a repeat is skipped.

@@ -143,6 +143,7 @@ test "a late copy isn't carried out again, however busy another caller has been"
     }
 
     Clock.time += 29_999ms
+    forget_old(Clock.time)
     expect ask(first).ok
     expect requested_brightnesses() == [0, 5]
   }
@@ -183,9 +184,11 @@ test "a busy room answers all else, and takes a refused command once another's t
     expect ask(`{"op":"advance","ms":60000}`).ok
 
     Clock.time += 28_999ms
+    forget_old(Clock.time)
     expect ask(longest_command(1)).ok and ask(late).error?.code == :busy
     expect requested_brightnesses() == [20, 20]
     Clock.time += 1ms
+    forget_old(Clock.time)
     expect ask(late).ok
     expect requested_brightnesses() == [70, 70]
   }
@@ -195,17 +198,6 @@ test "a command that's refused for another reason takes up no room" {
   with Clock = HeldClock { time: Clock.monotonic() }, Shared = new(Room.new(2, 1), true) {
     expect ask(`{"id":1,"op":"set","lamps":[3],"brightness":70}`).error?.code == :unknown_lamp
     fill_memory()
-  }
-}
-
-test "the timekeeper forgets old commands while nobody is calling, and only those" {
-  with Shared = new(Room.new(1, 1), true) {
-    datagram = `{"id":1,"op":"advance","ms":1}`
-    expect ask(datagram).time_ms == 1
-    _ = tasks.within(29_500ms, keep_time)
-    expect ask(datagram).time_ms == 1
-    _ = tasks.within(1500ms, keep_time)
-    expect shared_state.read(Shared, state => state.recent.bytes) == 0
   }
 }
 
@@ -224,6 +216,7 @@ test "a reset without an id works in a busy room, which stays busy for just its 
   with Clock = HeldClock { time: Clock.monotonic() }, Shared = new(Room.new(2, 1), true) {
     fill_memory()
     Clock.time += 29_999ms
+    forget_old(Clock.time)
     expect ask(`{"id":5000,"op":"reset"}`).error?.code == :busy
     expect requested_brightnesses() == [10, 10]
     expect ask(`{"op":"reset"}`).ok and ask(longest_command(1)).ok
@@ -232,6 +225,7 @@ test "a reset without an id works in a busy room, which stays busy for just its 
     expect ask(late).error?.code == :busy
     expect requested_brightnesses() == [0, 0]
     Clock.time += 1ms
+    forget_old(Clock.time)
     expect ask(late).ok
     expect requested_brightnesses() == [70, 70]
   }

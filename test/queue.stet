@@ -9,7 +9,7 @@ const ten_minutes = `{"op":"advance","ms":600000}`
 // How many advances give this machine about 12 seconds of work.
 fn count_advances(socket: net.Socket) -> Int {
   var fastest = 12s
-  for _ in 0..20 {
+  for _ in 0..5 {
     start = Clock.monotonic()
     _ = ask(socket, ten_minutes)
     fastest = min(fastest, Clock.monotonic() - start)
@@ -26,13 +26,14 @@ fn brightness(reply: json.Doc) -> F64 {
 
 fn try_waiting_copy(app: net.Socket, other: net.Socket) {
   _ = ask(app, `{"op":"set","color":{"kelvin":4000},"brightness":50}`)
-  count = count_advances(other)
   first = `{"id":1,"op":"set","lamps":[1],"brightness":80}`
-  start_ms = ask(app, first).at("time_ms").int()
+  _ = ask(app, first)
   start = Clock.monotonic()
   _ = ask(app, `{"op":"set","lamps":[1],"brightness":0}`)
 
-  _ = tasks.sleep(25s)
+  count = count_advances(other)
+  start_ms = ask(app, `{"op":"status"}`).at("time_ms").int()
+  _ = tasks.sleep(start + 25s - Clock.monotonic())
   for _ in 0..count { caller.send(other, ten_minutes) }
   waited = ask(app, first)
   if Clock.monotonic() - start < 30s { panic("the queue was too short to show anything") }
