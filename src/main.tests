@@ -56,6 +56,27 @@ test "a misspelled field is refused, and not taken to mean every lamp" {
   })
 }
 
+test "a null is refused, and not taken for a field that's left out" {
+  with_room(lamp_count: 6, () => {
+    before = reports(`{"op":"recall_scene","name":"reading"}`)
+    for (datagram, id) in [
+      (`{"id":7,"op":"power","on":false,"lamps":null}`, some(7)),
+      (`{"op":"status","lamps":null}`, none),
+      (`{"op":"set","color":null,"brightness":5}`, none),
+      (`{"op":"set","lamps":[9],"color":{"kelvin":3000},"brightness":null}`, none),
+      (`{"op":"set_startup","brightness":null}`, none),
+      (`{"id":null,"op":"reset"}`, none),
+      (`{"id":8,"op":"reset","lamps":null}`, some(8)),
+    ] {
+      answer = ask(datagram)
+      expect answer.error?.code == :bad_request and answer.id == id
+      expect reports(`{"op":"status"}`) == before
+    }
+
+    expect ask(`{"op":"save_scene","name":"null"}`).scenes is some(names) and names.has("null")
+  })
+}
+
 test "a datagram that isn't a request gets no reply" {
   with_room(() => {
     expect send([0, 1, 255]) == ""
