@@ -12,7 +12,7 @@ import ./wear { Hours }
 pub const max_size = 4096
 
 pub data Request { id: Int?, command: format.Flat<Command> }
-pub Request is Json
+pub Request is Json { null_is_none = false }
 
 pub type Command =
   | status(Selection)
@@ -67,6 +67,14 @@ pub data SetAmbient { celsius: Celsius }
 pub data SetAge { lamps: List<Int>?, hours: Hours }
 pub data SwitchPower { lamps: List<Int>?, on: Bool }
 pub data Advance { ms: AdvanceMs }
+
+// An optional field may be left out, but a null is more likely a value that the app has lost.
+pub Selection is Json { null_is_none = false }
+pub SetLight is Json { null_is_none = false }
+pub SetStartup is Json { null_is_none = false }
+pub SaveScene is Json { null_is_none = false }
+pub SetAge is Json { null_is_none = false }
+pub SwitchPower is Json { null_is_none = false }
 
 // Other callers wait while the time is simulated, so one request can skip ten minutes at most.
 pub type AdvanceMs = Int where 0 <= it <= 600_000
