@@ -422,6 +422,30 @@ test "a deleted scene is gone" {
   })
 }
 
+test "a scene can't be saved from no lamps" {
+  with_room(lamp_count: 6, () => {
+    expect ask(`{"op":"save_scene","name":"night","lamps":[]}`).error?.code == :bad_request
+    expect ask(`{"op":"save_scene","name":"empty","lamps":[]}`).error?.code == :bad_request
+    expect send(`{"op":"list_scenes"}`)
+      == `{"ok":true,"scenes":["daylight","evening","night","reading"]}`
+    expect recall("night") == [SettingReport { xy: (0.5266, 0.4133), brightness: 2 }; 6]
+  })
+}
+
+test "any other command for no lamps is ok, and reaches none" {
+  with_room(lamp_count: 6, () => {
+    before = reports(`{"op":"recall_scene","name":"night"}`)
+    for datagram in [
+      `{"op":"power","on":false,"lamps":[]}`,
+      `{"op":"set","brightness":50,"lamps":[]}`,
+      `{"op":"set_startup","lamps":[]}`,
+      `{"op":"age","hours":5000,"lamps":[]}`,
+    ] {
+      expect reports(datagram).is_empty() and reports(`{"op":"status"}`) == before
+    }
+  })
+}
+
 test "a late copy of a command doesn't undo the one after it" {
   with_room(() => {
     _ = ask(`{"id":1,"op":"set","brightness":10}`)
