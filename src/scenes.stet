@@ -9,7 +9,7 @@ pub const max_scenes = 150
 pub type SceneName = Text where 1 <= it.size <= 64
 
 // Settings by lamp number. They aren't drive levels, so a scene looks the same as its lamps age.
-pub type Scene = Map<Int, Setting>
+pub type Scene = Map<Int, Setting> where not it.is_empty()
 
 pub type SceneRefusal = unknown_scene | too_many_scenes
 
