@@ -21,7 +21,7 @@ Those of rules 1 to 14 that are about light or fades hold for every lamp that ha
 16. Switching a lamp's power never itself changes its temperature, its age, its startup, a scene or any other lamp.
 17. A startup's fade ends on exactly the drive levels of a direct command, and interrupting it with another fade causes no jump.
 18. Someone at the wall can always get light: a lamp whose power returns at most 5,000 ms of the room's time after it last returned uses the factory's startup.
-19. A scene is never saved from an offline lamp.
+19. A scene is never saved from an offline lamp, or from no lamps.
 20. Straight after a reset, the reports and the scenes are exactly those of a newly started server with the same options.
 21. On a manual clock, a test gives the same answers after a reset as on a newly started server, whatever ran before it, except where rule 8 makes a command a repeat or `busy`. A new socket isn't enough to avoid a repeat, since it may get an earlier one's port. Ids that are never reused are.
 22. A reply has `"repeat":true` exactly when it's ok and its command was skipped as a repeat.

@@ -61,6 +61,8 @@ pub data SetStartup {
 }
 
 pub data SaveScene { name: SceneName, lamps: List<Int>? }
+  where lamps is not some([]), "needs at least one lamp"
+
 pub data RecallScene { name: SceneName, fade_ms: FadeMs = 0 }
 pub data DeleteScene { name: SceneName }
 pub data SetAmbient { celsius: Celsius }

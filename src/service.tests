@@ -166,6 +166,7 @@ test "with no room to remember a command, it's refused as busy, unless it's malf
     expect ask(`{"id":5001,"op":"set","lamps":[999],"brightness":70}`).error?.code == :busy
     expect ask(`{"id":5002,"op":"recall_scene","name":"party"}`, caller: 2).error?.code == :busy
     expect ask(`{"id":5003,"op":"set","brightness":101}`).error?.code == :bad_request
+    expect ask(`{"id":5006,"op":"save_scene","name":"a","lamps":[]}`).error?.code == :bad_request
     expect ask(`{"id":5004,"op":"power","on":false}`).error?.code == :busy
     expect ask(`{"id":5005,"op":"set_startup"}`).error?.code == :busy
     expect requested_brightnesses() == [10, 10]
