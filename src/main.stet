@@ -32,7 +32,9 @@ data Datagram { sender: net.Peer, bytes: List<u8> }
 fn is_served(address: addr.Addr) -> Bool {
   claim result == is_local(address)
 
-  address.scope() is :loopback | :private | :link_local
+  // `scope` goes by the IPv4 address inside a 6to4 or NAT64 one, though those are global.
+  is_tunneled = address.destination() != address.unmapped()
+  not is_tunneled and address.scope() is :loopback | :private | :link_local
 }
 
 // The loopback, private and link-local ranges, written out so as to share nothing with the code.
