@@ -27,10 +27,10 @@ pub fn send(socket: net.Socket, request: Str) {
   if Udp.write(socket, request) is not :sent { panic("a request couldn't be sent") }
 }
 
-pub fn exchange(socket: net.Socket, request: Str) -> json.Doc {
+pub fn exchange(socket: net.Socket, request: Str, patience: Duration = 30s) -> json.Doc {
   send(socket, request)
   var bytes = List<u8>()
-  received = tasks.limit_waits(30s, () => Udp.receive(socket, edit bytes, 65_507))
+  received = tasks.limit_waits(patience, () => Udp.receive(socket, edit bytes, 65_507))
   if received is not :ok(_, _) { panic("no reply came") }
   json.parse(bytes)
 }

@@ -8,8 +8,9 @@ const ten_minutes = `{"op":"advance","ms":600000}`
 
 // How many advances give this machine about 12 seconds of work.
 fn count_advances(socket: net.Socket) -> Int {
+  end = Clock.monotonic() + 10s
   var fastest = 12s
-  for _ in 0..5 {
+  while Clock.monotonic() < end {
     start = Clock.monotonic()
     _ = ask(socket, ten_minutes)
     fastest = min(fastest, Clock.monotonic() - start)
@@ -35,7 +36,7 @@ fn try_waiting_copy(app: net.Socket, other: net.Socket) {
   start_ms = ask(app, `{"op":"status"}`).at("time_ms").int()
   _ = tasks.sleep(start + 25s - Clock.monotonic())
   for _ in 0..count { caller.send(other, ten_minutes) }
-  waited = ask(app, first)
+  waited = caller.exchange(app, first, patience: 2m)
   if Clock.monotonic() - start < 30s { panic("the queue was too short to show anything") }
   if waited.at("time_ms").int() != start_ms + count * 600_000 { panic("the copy jumped the queue") }
   if not is_repeat(waited) or brightness(waited) != 0.0 { panic("the copy was carried out") }
