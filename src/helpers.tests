@@ -24,6 +24,9 @@ pub fn online_reports(answer: Reply) -> List<OnlineReport> {
   reports.map(report => as_online(report) else panic("the lamp has power, and a full report"))
 }
 
+// Where the lamp's fade has got to.
+pub fn OnlineReport.reached(self) -> SettingReport { @fade?.reached else @requested }
+
 fn as_online(report: LampReport) -> OnlineReport? {
   if report.offline is not none { return none }
   OnlineReport {

@@ -4,10 +4,15 @@ import json
 import server/scenarios { checkpoint, send_sigterm, udp_connect_to, udp_listen_at, write_bytes }
 import ./helpers { OnlineReport, online_reports }
 import ./reply { FadeReport, Hundredths, LampReport, Reply, SettingReport, StartupReport, Xy }
+import ./tests/client {
+  advance, any_reports, ask, cut, cycle, fade_at, power, recall, reports, reset, restore, send, set,
+  status_of,
+}
 
 with scenarios
 
-fn with_room(flags: List<Text> = ["--manual-clock"], lamp_count: Int = 3, scenario: fn()) {
+// Runs the real main on a simulated network and clock, with a socket named "app" to call it from.
+pub fn with_room(flags: List<Text> = ["--manual-clock"], lamp_count: Int = 3, scenario: fn()) {
   var settings: List<Text> = ["--listen", "127.0.0.1:8090", "--lamps", "{lamp_count}"]
   settings.extend(flags)
   scenarios.run(main, settings: settings.map(word => word[..]), () => {
@@ -15,17 +20,6 @@ fn with_room(flags: List<Text> = ["--manual-clock"], lamp_count: Int = 3, scenar
     scenario()
   })
 }
-
-// Returns the reply, which is empty if there's none.
-fn send(datagram: [u8], caller: Str = "app") -> Text {
-  write_bytes(caller, datagram, 1s).bytes().utf8_lossy()
-}
-
-fn ask(datagram: Str, caller: Str = "app") -> Reply {
-  json.try_decode<Reply>(send(datagram, caller)) else panic("a request gets a reply")
-}
-
-fn reports(datagram: Str) -> List<OnlineReport> { online_reports(ask(datagram)) }
 
 test "a new room's lamps are off" {
   with_room(() => {
@@ -209,9 +203,6 @@ test "a color can be given in kelvins or as sRGB" {
   })
 }
 
-// Returns the first lamp's report.
-fn advance(ms: Int) -> OnlineReport { reports("\{\"op\":\"advance\",\"ms\":{ms}}")[0] }
-
 test "a fade ends on the drive levels of a direct command" {
   with_room(() => {
     _ = ask(`{"op":"set","brightness":100}`)
@@ -232,13 +223,6 @@ test "an interrupted fade turns around where it was" {
     expect turned.drive == halfway.drive
     expect advance(500).actual.brightness == 20
   })
-}
-
-// Returns the first lamp's report. `fields` are the command's, apart from its `op`.
-fn set(fields: Str) -> OnlineReport { reports("\{\"op\":\"set\",{fields}}")[0] }
-
-fn fade_at(xy: Xy, brightness: Hundredths, remaining_ms: Int) -> FadeReport {
-  FadeReport { reached: SettingReport { xy, brightness }, remaining_ms }
 }
 
 test "a new color leaves a wake-up fade rising" {
@@ -750,9 +734,6 @@ test "a brightness and a temperature are rounded to the nearest hundredth" {
   })
 }
 
-// Where a lamp's fade has got to.
-fn reached(report: OnlineReport) -> SettingReport { report.fade?.reached else report.requested }
-
 fn is_near(brightness: Hundredths, expected: Hundredths) -> Bool {
   (brightness - expected).abs() <= 0.02
 }
@@ -771,9 +752,9 @@ fn restate(fields: Str, from_ms: Int, to_ms: Int, step_ms: Int = 100) -> OnlineR
 test "a slow rise keeps its pace when it's restated every 100 ms" {
   with_room(() => {
     _ = set(`"lamps":[1],"brightness":100,"fade_ms":1800000`)
-    expect is_near(reached(restate(`"brightness":100`, 1_800_000, 1_350_000)).brightness, 25)
-    expect is_near(reached(restate(`"brightness":100`, 1_350_000, 900_000)).brightness, 50)
-    expect is_near(reached(restate(`"brightness":100`, 900_000, 450_000)).brightness, 75)
+    expect is_near(restate(`"brightness":100`, 1_800_000, 1_350_000).reached().brightness, 25)
+    expect is_near(restate(`"brightness":100`, 1_350_000, 900_000).reached().brightness, 50)
+    expect is_near(restate(`"brightness":100`, 900_000, 450_000).reached().brightness, 75)
     ended = restate(`"brightness":100`, 450_000, 0)
     expect ended.fade is none and set(`"brightness":100`).drive == ended.drive
   })
@@ -785,9 +766,9 @@ test "a restated fade-out keeps its pace, and a scene takes over from where it h
     expect ask(`{"op":"save_scene","name":"up"}`).ok
     _ = set(`"lamps":[1],"brightness":0,"fade_ms":1800000`)
     halfway = restate(`"brightness":0`, 1_800_000, 900_000)
-    expect is_near(reached(halfway).brightness, 30)
+    expect is_near(halfway.reached().brightness, 30)
     expect reports(`{"op":"recall_scene","name":"up","fade_ms":1000}`)[0].drive == halfway.drive
-    expect is_near(reached(advance(500)).brightness, 45)
+    expect is_near(advance(500).reached().brightness, 45)
   })
 }
 
@@ -796,7 +777,7 @@ test "a slow color fade keeps to its line when it's restated each second" {
     expect set(`"lamps":[1],"color":{"kelvin":2700},"brightness":30`).requested.xy == (0.46, 0.411)
     started = set(`"lamps":[1],"color":{"kelvin":6500},"fade_ms":3600000`)
     expect started.requested.xy == (0.3135, 0.3235)
-    (x, y) = reached(restate(`"color":{"kelvin":6500}`, 3_600_000, 1_800_000, 1000)).xy
+    (x, y) = restate(`"color":{"kelvin":6500}`, 3_600_000, 1_800_000, 1000).reached().xy
     expect 0.3866 <= x <= 0.3869 and 0.3671 <= y <= 0.3674
   })
 }
@@ -808,28 +789,8 @@ test "a fade that's sent again with the same fade_ms covers its share of what's 
       _ = send(`{"op":"advance","ms":100}`)
     }
 
-    expect is_near(reached(advance(0)).brightness, 39.35)
+    expect is_near(advance(0).reached().brightness, 39.35)
   })
-}
-
-fn status_of(number: Int) -> OnlineReport {
-  reports("\{\"op\":\"status\",\"lamps\":[{number}]}")[0]
-}
-
-fn power(number: Int, on: Bool) -> Text { "\{\"op\":\"power\",\"on\":{on},\"lamps\":[{number}]}" }
-
-// These return the lamp's report.
-fn cut(number: Int) -> LampReport { any_reports(power(number, false))[0] }
-fn restore(number: Int) -> OnlineReport { reports(power(number, true))[0] }
-
-fn cycle(number: Int) -> OnlineReport {
-  _ = cut(number)
-  restore(number)
-}
-
-// Unlike `reports`, this allows for offline lamps.
-fn any_reports(datagram: Str) -> List<LampReport> {
-  ask(datagram).lamps else panic("the reply reports on lamps")
 }
 
 const factory_light: SettingReport = SettingReport { xy: (0.46, 0.411), brightness: 100 }
@@ -964,9 +925,9 @@ test "a startup replaces the last one whole, and fades in from darkness like any
     expect back.fade == fade_at((0.3135, 0.3235), 0, 2000)
     expect back.drive == reply.ByEmitter { red: 0, green: 0, blue: 0, warm_white: 0, cool_white: 0 }
     rising = advance(500)
-    expect reached(rising).brightness == 10 and restore(1) == rising
+    expect rising.reached().brightness == 10 and restore(1) == rising
     expect set(`"brightness":0,"fade_ms":1000`).drive == rising.drive
-    expect reached(advance(500)).brightness == 5
+    expect advance(500).reached().brightness == 5
   })
 }
 
@@ -1035,8 +996,6 @@ test "callers who restore a lamp at once make one return between them" {
   })
 }
 
-fn reset() -> Text { send(`{"op":"reset"}`) }
-
 // Returns the reply from after ten minutes of full white.
 fn overheat() -> Text {
   _ = set(`"color":{"kelvin":4000},"brightness":100`)
@@ -1061,11 +1020,6 @@ test "a reset makes hot, old lamps new, in a new room's air" {
       cool_white: 14211,
     }
   })
-}
-
-// Returns what each lamp is then asked for.
-fn recall(name: Str) -> List<SettingReport> {
-  reports("\{\"op\":\"recall_scene\",\"name\":\"{name}\"}").map(report => report.requested)
 }
 
 test "a reset brings back just the four first scenes" {
@@ -1105,7 +1059,7 @@ test "a reset ends every fade, and the lamps then warm up as new ones do" {
     when_new = overheat()
     _ = reset()
     _ = set(`"color":{"kelvin":6500},"brightness":80,"fade_ms":10000`)
-    expect reached(advance(2550)).brightness == 20.40
+    expect advance(2550).reached().brightness == 20.40
     _ = reset()
     later = ask(`{"op":"advance","ms":10000}`)
     expect later.time_ms == 10_000

@@ -1,7 +1,7 @@
 import format
 import ./dimmer
 import ./helpers { OnlineReport, online_reports }
-import ./reply { SettingReport }
+import ./reply
 import ./request { ColorChoice, SetLight }
 
 test "frequent requests don't slow the room's clock" {
@@ -36,12 +36,12 @@ test "what callers are told keeps the rules, whatever they ask for" (
 
     for report in online_reports(reply.lamps(played, [1])) {
       expect report.celsius < 90
-      aim = report.fade?.reached else report.requested
+      aim = report.reached()
       expect report.actual.brightness <= aim.brightness
 
       // Levels are rounded down twice, and two levels of every emitter come to under 0.06 lumens.
-      reached = played.lamp(1).fade.current()
-      asked = dimmer.rated_millilumens(reached.color) * reached.brightness / 10_000
+      current = played.lamp(1).fade.current()
+      asked = dimmer.rated_millilumens(current.color) * current.brightness / 10_000
       expect report.limited_by is not none or asked - report.actual.lumens.units <= 60
 
       if report.actual.xy is some((x, y)) and not report.approximated {
@@ -75,12 +75,10 @@ fn Step.command(self) -> Command {
 
 fn Room.report(self) -> OnlineReport { online_reports(reply.lamps(self, [1]))[0] }
 
-fn Room.reached(self) -> SettingReport { @report().fade?.reached else @report().requested }
-
 test "a part that a set leaves out goes on as if there had been no set" (steps: [Step]) {
   var played = Room.new(1, 1)
   for step in steps {
-    was_lit = played.reached().brightness > 0
+    was_lit = played.report().reached().brightness > 0
     var left_alone = copy played
     apply(edit played, step.command())
 
@@ -88,9 +86,10 @@ test "a part that a set leaves out goes on as if there had been no set" (steps: 
     for ms in [0, 1, step.wait_ms, 50, 300] {
       commanded.advance(ms)
       left_alone.advance(ms)
+      (seen, expected) = (commanded.report().reached(), left_alone.report().reached())
       match step.named {
-        :color => expect commanded.reached().brightness == left_alone.reached().brightness
-        :brightness => if was_lit { expect commanded.reached().xy == left_alone.reached().xy }
+        :color => expect seen.brightness == expected.brightness
+        :brightness => if was_lit { expect seen.xy == expected.xy }
         :both => {}
       }
     }
