@@ -119,7 +119,7 @@ fn serve(socket: net.Socket) -> Bool {
   tasks.is_canceled()
 }
 
-fn main() -> u8 {
+pub fn main() -> u8 {
   options = cli.read<Options>("lamps") catch e { return cli.report(e) }
   _serving = serving.begin()
   socket = net.listen_udp(options.listen.host, options.listen.port)

@@ -1,8 +1,19 @@
-// Plays an app that calls the server of `with_room`, for the tests in this folder.
+// Runs the real main on a simulated network and clock, and calls it as an app would.
 import json
-import server/scenarios { write_bytes }
+import server/scenarios { udp_connect_to, write_bytes }
 import ../helpers { OnlineReport, online_reports }
+import ../main
 import ../reply { FadeReport, Hundredths, LampReport, Reply, SettingReport, Xy }
+
+// The scenario calls the server from a socket named "app".
+pub fn with_room(flags: List<Text> = ["--manual-clock"], lamp_count: Int = 3, scenario: fn()) {
+  var settings: List<Text> = ["--listen", "127.0.0.1:8090", "--lamps", "{lamp_count}"]
+  settings.extend(flags)
+  scenarios.run(main.main, settings: settings.map(word => word[..]), () => {
+    udp_connect_to("app", 8090)
+    scenario()
+  })
+}
 
 // Returns the reply, which is empty if there's none.
 pub fn send(datagram: [u8], caller: Str = "app") -> Text {
