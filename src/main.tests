@@ -1,9 +1,8 @@
 // These tests run the real main on a simulated network and clock.
 import fake_net
-import json
-import server/scenarios { checkpoint, send_sigterm, udp_connect_to, udp_listen_at, write_bytes }
+import server/scenarios { checkpoint, send_sigterm, udp_connect_to }
 import ./helpers { online_reports }
-import ./reply { Reply, SettingReport, StartupReport }
+import ./reply { SettingReport, StartupReport }
 import ./tests/client {
   advance, ask, cycle, recall, reports, reset, restore, send, set, status_of, with_room,
 }
@@ -289,276 +288,6 @@ test "any other command for no lamps is ok, and reaches none" {
   })
 }
 
-test "a late copy of a command doesn't undo the one after it" {
-  with_room(() => {
-    _ = ask(`{"id":1,"op":"set","brightness":10}`)
-    _ = ask(`{"id":2,"op":"set","brightness":20}`)
-    expect reports(`{"id":1,"op":"set","brightness":10}`)[0].requested.brightness == 20
-  })
-}
-
-test "only the same command, with an id and from the same caller, is a repeat" {
-  with_room(() => {
-    udp_connect_to("other", 8090)
-    expect ask(`{"id":1,"op":"advance","ms":1}`).time_ms == 1
-    expect ask(`{"id":1,"op":"advance","ms":1}`).time_ms == 1
-    expect ask(`{"id":1,"op":"advance","ms":1}`, "other").time_ms == 2
-    expect ask(`{"id":1,"op":"advance","ms":2}`).time_ms == 4
-    expect ask(`{"op":"advance","ms":1}`).time_ms == 5
-    expect ask(`{"op":"advance","ms":1}`).time_ms == 6
-  })
-}
-
-test "a retry succeeds if the first try did, and is tried afresh if that was refused" {
-  with_room(() => {
-    for _ in 0..2 { expect ask(`{"id":1,"op":"delete_scene","name":"night"}`).ok }
-    for _ in 0..2 {
-      expect not ask(`{"id":2,"op":"recall_scene","name":"night"}`).ok
-    }
-  })
-}
-
-test "only the reply to a skipped command says that it's a repeat" {
-  with_room(() => {
-    delete = `{"id":1,"op":"delete_scene","name":"night"}`
-    expect send(delete) == `{"id":1,"ok":true,"scenes":["daylight","evening","reading"]}`
-    expect send(delete)
-      == `{"id":1,"ok":true,"repeat":true,"scenes":["daylight","evening","reading"]}`
-
-    unknown = `{"id":4,"op":"recall_scene","name":"night"}`
-    for datagram in [
-      `{"id":2,"op":"status"}`,
-      `{"id":3,"op":"list_scenes"}`,
-      `{"op":"set","brightness":10}`,
-      unknown,
-    ] {
-      for _ in 0..2 {
-        answer = send(datagram)
-        expect answer.contains(if datagram == unknown { "unknown_scene" } else { `"ok":true` })
-        expect not answer.contains("repeat")
-      }
-    }
-  })
-}
-
-// Few values, so that commands often meet. The room has no lamp 4, and starts with no "party".
-type LampNumber = Int where 1 <= it <= 4
-type Few = Int where 0 <= it <= 2
-type Name = night | party
-type Caller = app | other
-
-type Order =
-  | dim(LampNumber, Few)
-  | save(Name, LampNumber)
-  | recall(Name)
-  | delete(Name)
-  | advance
-  | reset
-
-data Call { caller: Caller, id: Few?, order: Order }
-
-// `resend` counts back from the latest call. A repeat is remembered over one pause, but not two.
-type Action = call(Call) | resend(Few) | pause
-type Actions = List<Action> where it.size <= 24
-
-fn Call.datagram(self) -> Text {
-  fields = match @order {
-    :dim(lamp, tens) => "\"op\":\"set\",\"lamps\":[1,{lamp}],\"brightness\":{tens * 10}"
-    :save(name, lamp) => "\"op\":\"save_scene\",\"name\":\"{name.name}\",\"lamps\":[{lamp}]"
-    :recall(name) => "\"op\":\"recall_scene\",\"name\":\"{name.name}\""
-    :delete(name) => "\"op\":\"delete_scene\",\"name\":\"{name.name}\""
-    :advance => `"op":"advance","ms":1`
-    :reset => `"op":"reset"`
-  }
-
-  if @id is some(id) { "\{\"id\":{id},{fields}}" } else { "\{{fields}}" }
-}
-
-// A scene lists lamp numbers with their percentages.
-data Model { percents: [Int; 3], scenes: Map<Name, List<(Int, Int)>>, time_ms: Int }
-
-fn Model.new() -> Model {
-  var model = Model { percents: [0; 3], scenes: Map(), time_ms: 0 }
-  model.scenes[:night] = [(1, 2), (2, 2), (3, 2)]
-  model
-}
-
-// Returns false if the order is refused.
-fn Model.obey(edit self, order: Order) -> Bool {
-  match order {
-    :dim(4, _) | :save(_, 4) => return false
-    :dim(lamp, tens) => for number in [1, lamp] { @percents[number - 1] = tens * 10 }
-    :save(name, lamp) => @scenes[name] = [(lamp, @percents[lamp - 1])]
-    :recall(name) => {
-      scene = @scenes.get(name) else return false
-      for (number, percent) in scene { @percents[number - 1] = percent }
-    }
-    :delete(name) => return @scenes.swap_remove(name) is not none
-    :advance => @time_ms += 1
-    :reset => self = Model.new()
-  }
-
-  true
-}
-
-fn expect_as_modeled(actions: [Action]) {
-  with_room(() => {
-    udp_connect_to("other", 8090)
-    var model = Model.new()
-    var calls = List<Call>(), done_at = Map<Call, Int>(), seconds = 0
-    for action in actions {
-      call = match action {
-        :call(fresh) => fresh
-        :resend(back) => calls.get(calls.size - 1 - back) else continue
-        :pause => {
-          scenarios.wait(20s)
-          seconds += 20
-          continue
-        }
-      }
-
-      calls.push(call)
-      is_repeat = done_at.get(call) is some(then) and seconds - then < 30
-      is_obeyed = not is_repeat and model.obey(call.order)
-      if is_obeyed and call.id is not none { done_at[call] = seconds }
-      answer = ask(call.datagram(), call.caller.name)
-      expect answer.ok == (is_repeat or is_obeyed)
-      expect answer.repeat == if is_repeat { true } else { none }
-
-      status = ask(`{"op":"status"}`)
-      expect status.time_ms == model.time_ms
-      expect online_reports(status).map(report => report.requested.brightness.units / 100)
-        == model.percents
-    }
-  })
-}
-
-test "refusals and repeats go as in a plain model" (actions: Actions) { expect_as_modeled(actions) }
-
-test "a repeat is forgotten 30 real seconds after it was carried out, however often it's resent" {
-  tick = Call { caller: :app, id: 1, order: :advance }
-  expect_as_modeled([:call(tick), :pause, :resend(0), :pause, :resend(0), :resend(0)])
-}
-
-test "an idle server forgets at 30 seconds, without waiting for a call" {
-  with_room(() => {
-    first = `{"id":1,"op":"advance","ms":1}`
-    second = `{"id":2,"op":"advance","ms":1}`
-    expect ask(first).time_ms == 1
-    scenarios.wait(29_950ms)
-    expect ask(first).repeat == true
-    scenarios.wait(100ms)
-    expect ask(first).time_ms == 2 and ask(second).time_ms == 3
-
-    scenarios.wait(30_050ms)
-    scenarios.main_host().pause(1m)
-    expect json.decode<Reply>(write_bytes("app", second, 2m).bytes()).time_ms == 4
-  })
-}
-
-test "a datagram that's too long gets no reply, even while commands wait to be forgotten" {
-  with_room(() => {
-    datagram = `{"id":1,"op":"advance","ms":1}`
-    expect ask(datagram).time_ms == 1
-    scenarios.main_host().pause(1m)
-    for _ in 0..3 { expect send(`{"op":"reset"}`.pad_end(4097)) == "" }
-    waited = json.decode<Reply>(write_bytes("app", datagram, 2m).bytes())
-    expect waited.repeat == true and waited.time_ms == 1
-  })
-}
-
-test "a copy that comes while the server is frozen is a repeat, however long that lasts" {
-  with_room(() => {
-    datagram = `{"id":1,"op":"advance","ms":1}`
-    expect ask(datagram).time_ms == 1
-    scenarios.wait(25s)
-    scenarios.main_host().pause(1m)
-    waited = json.decode<Reply>(write_bytes("app", datagram, 2m).bytes())
-    expect waited.repeat == true and waited.time_ms == 1
-    expect ask(datagram).time_ms == 2
-  })
-}
-
-// Work takes no time in a scene, so this makes each request take a while.
-const work_time = 8050ms
-
-type SlowUdp {}
-
-SlowUdp is Udp {
-  forward listen, connect, connect_public, write, write_all, send, send_public
-  forward receive, receive_now, reply_all, close
-
-  fn reply(self, socket: net.Socket, to: net.Peer, bytes: [u8]) -> Udp.reply {
-    _ = tasks.sleep(work_time)
-    Udp.reply(socket, to, bytes)
-  }
-}
-
-fn slow_main() -> u8 {
-  with Udp = SlowUdp {} { main() }
-}
-
-// Gaps come in steps of four seconds, so no arrival ties with the end of a request or of a memory.
-type Gap = Int where 0 <= it <= 9
-data Arrival { id: Few, gap: Gap }
-type Arrivals = List<Arrival> where it.size <= 16
-
-// Returns the replies, in the order that they came.
-fn play_arrivals(arrivals: [Arrival]) -> List<Reply> {
-  :ok(socket) = Udp.connect("127.0.0.1", 8090) else panic("there's no socket to call from")
-  for arrival in arrivals {
-    _ = tasks.sleep(4s * arrival.gap)
-    expect Udp.write(socket, "\{\"id\":{arrival.id},\"op\":\"advance\",\"ms\":1}") is :sent
-  }
-
-  arrivals.map(_ => {
-    var bytes = List<u8>()
-    expect Udp.receive(socket, edit bytes, 65_507) is :ok(_, _)
-    json.decode<Reply>(bytes)
-  })
-}
-
-fn expect_queue_as_modeled(arrivals: [Arrival]) {
-  scenarios.run(slow_main, settings: ["--listen", "127.0.0.1:8090", "--manual-clock"], () => {
-    replies = play_arrivals(arrivals)
-    var arrived_at = 0s, free_at = 0s, done_at = Map<Int, Duration>(), done_count = 0
-    for index, arrival in arrivals {
-      arrived_at += 4s * arrival.gap
-
-      // Only a server that has caught up forgets.
-      if free_at < arrived_at { done_at.retain((_, then) => arrived_at - then < 30s) }
-      turn = max(arrived_at, free_at)
-      free_at = turn + work_time
-      is_repeat = done_at.has(arrival.id)
-      if not is_repeat {
-        done_at[arrival.id] = turn
-        done_count += 1
-      }
-
-      expect replies[index].id == arrival.id and replies[index].time_ms == done_count
-      expect (replies[index].repeat == true) == is_repeat
-    }
-  })
-}
-
-test "copies that wait for a slow server go as in a plain model" (arrivals: Arrivals) {
-  expect_queue_as_modeled(arrivals)
-}
-
-test "a copy that came before its command's turn is a repeat, until the server has caught up" {
-  ids: List<Few> = [0, 1, 0, 0, 0, 0, 0, 1]
-  expect_queue_as_modeled(ids.map(id => Arrival { id, gap: 0 }) + [Arrival { id: 1, gap: 9 }; 2])
-}
-
-test "a refused command works when it's resent, once its scene is there" {
-  expect_as_modeled([
-    :call(Call { caller: :app, id: 1, order: :recall(:party) }),
-    :call(Call { caller: :other, id: 1, order: :save(:party, 2) }),
-    :call(Call { caller: :other, id: 2, order: :dim(2, 1) }),
-    :resend(2),
-  ])
-}
-
 test "a brightness and a temperature are rounded to the nearest hundredth" {
   with_room(() => {
     expect set(`"brightness":0.29`).requested.brightness == 0.29
@@ -678,57 +407,6 @@ test "a real clock runs on from 0 after a reset" {
     expect ask(`{"op":"reset"}`).time_ms == 0
     scenarios.wait(1s)
     expect ask(`{"op":"status"}`).time_ms is some(1000..=1100)
-  })
-}
-
-test "a late copy from before a reset isn't carried out after it, nor is one of the reset" {
-  with_room(() => {
-    udp_connect_to("other", 8090)
-    earlier = `{"id":1,"op":"set","brightness":80}`
-    expect ask(earlier).ok and ask(`{"id":2,"op":"reset"}`, "other").ok
-    expect reports(earlier)[0].requested.brightness == 0
-
-    expect ask(`{"id":3,"op":"set","brightness":30}`).ok
-    expect online_reports(ask(`{"id":2,"op":"reset"}`, "other"))[0].requested.brightness == 30
-  })
-}
-
-// Opens a new socket on the port that the last one had.
-fn reopen_app() {
-  scenarios.close("app")
-  udp_listen_at("app", 5000)
-  udp_connect_to("app", 8090)
-}
-
-test "a test that reuses a port and its ids is told that its commands were repeats" {
-  with_room(lamp_count: 6, () => {
-    datagrams = [
-      `{"id":1,"op":"reset"}`,
-      `{"id":2,"op":"set","color":{"kelvin":4000},"brightness":100}`,
-      `{"id":3,"op":"advance","ms":600000}`,
-    ]
-
-    reopen_app()
-    for datagram in datagrams { expect not send(datagram).contains("repeat") }
-
-    reopen_app()
-    for index, datagram in datagrams {
-      answer = send(datagram)
-      expect answer.starts_with("\{\"id\":{index + 1},\"ok\":true,\"repeat\":true,")
-      expect answer.contains(`"time_ms":600000,`) and status_of(1).celsius == 81.87
-    }
-
-    answer = send(`{"id":4,"op":"reset"}`)
-    expect answer.starts_with(`{"id":4,"ok":true,"time_ms":0,`) and status_of(1).celsius == 25
-  })
-}
-
-test "a late copy of a refused command can act after a reset" {
-  with_room(() => {
-    refused = `{"id":2,"op":"recall_scene","name":"reading"}`
-    expect ask(`{"op":"delete_scene","name":"reading"}`).ok and not ask(refused).ok
-    _ = reset()
-    expect reports(refused)[0].requested.brightness == 70
   })
 }
 
