@@ -3,6 +3,7 @@ import ./dimmer
 import ./helpers { OnlineReport, online_reports }
 import ./reply
 import ./request { ColorChoice, SetLight }
+import ./tests/direct { HeldClock, submit }
 
 test "frequent requests don't slow the room's clock" {
   start = Clock.monotonic()
@@ -101,9 +102,7 @@ test "a part that a set leaves out goes on as if there had been no set" (steps: 
 test "a request finds the room up to date, even between two rounds of the timekeeper" {
   with Shared = new(Room.new(1, 1), false) {
     _ = tasks.sleep(250ms)
-    sender = addr.Endpoint { address: :v4(1), port: 1 }
-    answer = respond(sender, `{"op":"status"}`) else panic("a request gets a reply")
-    expect json.decode<Reply>(answer).time_ms == 250
+    expect submit(`{"op":"status"}`).time_ms == 250
   }
 }
 
@@ -114,126 +113,20 @@ test "the timekeeper leaves a request less than a second to catch up on" {
   }
 }
 
-// The simulator's own clock creeps on when it's read thousands of times, and these tests need the
-// exact millisecond.
-shared type HeldClock { time: MonotonicTime }
-
-HeldClock is Clock {
-  forward now, monotonic_micros
-  fn monotonic(self) -> MonotonicTime { @time }
-}
-
-fn ask(datagram: Str, caller: u16 = 1) -> Reply {
-  sender = addr.Endpoint { address: :v4(1), port: caller }
-  json.try_decode<Reply>(respond(sender, datagram) else panic("a request gets a reply"))
-    else panic("a reply can be read")
-}
-
-fn requested_brightnesses() -> List<reply.Hundredths> {
-  online_reports(ask(`{"op":"status"}`)).map(report => report.requested.brightness)
-}
-
-test "a late copy isn't carried out again, however busy another caller has been" {
-  with Clock = HeldClock { time: Clock.monotonic() }, Shared = new(Room.new(2, 1), true) {
-    first = `{"id":1,"op":"set","lamps":[1],"brightness":80}`
-    expect ask(first).ok and ask(`{"op":"set","lamps":[1],"brightness":0}`).ok
-    for id in 0..20_000 {
-      expect ask("\{\"id\":{id},\"op\":\"set\",\"lamps\":[2],\"brightness\":5}", caller: 2).ok
-    }
-
-    Clock.time += 29_999ms
-    forget_old(Clock.time)
-    expect ask(first).ok
-    expect requested_brightnesses() == [0, 5]
-  }
-}
-
-fn longest_command(id: Int) -> Text {
-  "\{\"id\":{id},\"op\":\"set\",\"brightness\":10}".pad_end(4096)
-}
-
-// From id 1, this sends just as much as the room can remember.
-fn fill_memory(first_id: Int = 1) {
-  for id in first_id..=4096 { expect ask(longest_command(id)).ok }
-}
-
-test "with no room to remember a command, it's refused as busy, unless it's malformed" {
-  with Clock = HeldClock { time: Clock.monotonic() }, Shared = new(Room.new(2, 1), true) {
-    fill_memory()
-    refused = ask(`{"id":5000,"op":"set","brightness":70}`)
-    expect not refused.ok and refused.id == 5000 and refused.error?.code == :busy
-    expect ask(`{"id":5001,"op":"set","lamps":[999],"brightness":70}`).error?.code == :busy
-    expect ask(`{"id":5002,"op":"recall_scene","name":"party"}`, caller: 2).error?.code == :busy
-    expect ask(`{"id":5003,"op":"set","brightness":101}`).error?.code == :bad_request
-    expect ask(`{"id":5006,"op":"save_scene","name":"a","lamps":[]}`).error?.code == :bad_request
-    expect ask(`{"id":5004,"op":"power","on":false}`).error?.code == :busy
-    expect ask(`{"id":5005,"op":"set_startup"}`).error?.code == :busy
-    expect requested_brightnesses() == [10, 10]
-  }
-}
-
-test "a busy room answers all else, and takes a refused command once another's time is up" {
-  with Clock = HeldClock { time: Clock.monotonic() }, Shared = new(Room.new(2, 1), true) {
-    expect ask(longest_command(1)).ok
-    Clock.time += 1s
-    fill_memory(first_id: 2)
-    late = `{"id":5000,"op":"set","brightness":70}`
-    expect ask(late).error?.code == :busy
-    expect ask(`{"id":5001,"op":"status"}`).ok and ask(`{"id":5002,"op":"list_scenes"}`).ok
-    expect ask(`{"op":"set","brightness":20}`).ok
-    expect ask(`{"op":"advance","ms":60000}`).ok
-
-    Clock.time += 28_999ms
-    forget_old(Clock.time)
-    expect ask(longest_command(1)).ok and ask(late).error?.code == :busy
-    expect requested_brightnesses() == [20, 20]
-    Clock.time += 1ms
-    forget_old(Clock.time)
-    expect ask(late).ok
-    expect requested_brightnesses() == [70, 70]
-  }
-}
-
-test "a command that's refused for another reason takes up no room" {
-  with Clock = HeldClock { time: Clock.monotonic() }, Shared = new(Room.new(2, 1), true) {
-    expect ask(`{"id":1,"op":"set","lamps":[3],"brightness":70}`).error?.code == :unknown_lamp
-    fill_memory()
-  }
-}
-
 test "a real clock starts again at the instant of a reset, but not of its repeat" {
   with Clock = HeldClock { time: Clock.monotonic() }, Shared = new(Room.new(1, 1), false) {
     Clock.time += 5s + 900us
-    expect ask(`{"id":1,"op":"reset"}`).time_ms == 0
+    expect submit(`{"id":1,"op":"reset"}`).time_ms == 0
     Clock.time += 999us
-    expect ask(`{"id":1,"op":"reset"}`).time_ms == 0
+    expect submit(`{"id":1,"op":"reset"}`).time_ms == 0
     Clock.time += 1us
-    expect ask(`{"op":"status"}`).time_ms == 1
-  }
-}
-
-test "a reset without an id works in a busy room, which stays busy for just its 30 seconds" {
-  with Clock = HeldClock { time: Clock.monotonic() }, Shared = new(Room.new(2, 1), true) {
-    fill_memory()
-    Clock.time += 29_999ms
-    forget_old(Clock.time)
-    expect ask(`{"id":5000,"op":"reset"}`).error?.code == :busy
-    expect requested_brightnesses() == [10, 10]
-    expect ask(`{"op":"reset"}`).ok and ask(longest_command(1)).ok
-
-    late = `{"id":5001,"op":"set","brightness":70}`
-    expect ask(late).error?.code == :busy
-    expect requested_brightnesses() == [0, 0]
-    Clock.time += 1ms
-    forget_old(Clock.time)
-    expect ask(late).ok
-    expect requested_brightnesses() == [70, 70]
+    expect submit(`{"op":"status"}`).time_ms == 1
   }
 }
 
 fn answer_to(command: Command) -> Text {
   datagram = json.encode(request.Request { id: none, command: format.Flat { value: command } })
-  json.encode(ask(datagram))
+  json.encode(submit(datagram))
 }
 
 // It ends by looking at all that's left, including what only a return of the power shows.
@@ -247,7 +140,7 @@ fn play_test(commands: [Command]) -> List<Text> {
     `{"op":"power","on":true}`,
     `{"op":"recall_scene","name":"night"}`,
   ] {
-    answers.push(json.encode(ask(datagram)))
+    answers.push(json.encode(submit(datagram)))
   }
 
   answers
@@ -261,7 +154,7 @@ test "a test gets a new server's answers after a reset, whatever ran before it" 
   with Shared = new(Room.new(2, seed), true) {
     when_new = play_test(commands)
     for command in earlier { _ = answer_to(command) }
-    expect ask(`{"op":"reset"}`).ok
+    expect submit(`{"op":"reset"}`).ok
     expect play_test(commands) == when_new
   }
 }
