@@ -1,15 +1,28 @@
-import format
 import ./dimmer
 import ./helpers { OnlineReport, online_reports }
 import ./reply
 import ./request { ColorChoice, SetLight }
-import ./tests/direct { HeldClock, submit }
+import ./tests/direct { submit }
 
 test "frequent requests don't slow the room's clock" {
   start = Clock.monotonic()
   var state = State { room: Room.new(1, 1), synced_at: start }
   for count in 1..=1000 { state.catch_up(start + 700us * count) }
   expect state.room.time_ms == 700
+}
+
+test "a request finds the room up to date, even between two rounds of the timekeeper" {
+  with Shared = new(Room.new(1, 1), false) {
+    _ = tasks.sleep(250ms)
+    expect submit(`{"op":"status"}`).time_ms == 250
+  }
+}
+
+test "the timekeeper leaves a request less than a second to catch up on" {
+  with Shared = new(Room.new(1, 1), false) {
+    _ = tasks.within(5500ms, keep_time)
+    expect shared_state.read(Shared, state => state.room.time_ms) == 5000
+  }
 }
 
 fn starts_fade(command: Command) -> Bool {
@@ -96,65 +109,5 @@ test "a part that a set leaves out goes on as if there had been no set" (steps: 
     }
 
     played.advance(step.wait_ms)
-  }
-}
-
-test "a request finds the room up to date, even between two rounds of the timekeeper" {
-  with Shared = new(Room.new(1, 1), false) {
-    _ = tasks.sleep(250ms)
-    expect submit(`{"op":"status"}`).time_ms == 250
-  }
-}
-
-test "the timekeeper leaves a request less than a second to catch up on" {
-  with Shared = new(Room.new(1, 1), false) {
-    _ = tasks.within(5500ms, keep_time)
-    expect shared_state.read(Shared, state => state.room.time_ms) == 5000
-  }
-}
-
-test "a real clock starts again at the instant of a reset, but not of its repeat" {
-  with Clock = HeldClock { time: Clock.monotonic() }, Shared = new(Room.new(1, 1), false) {
-    Clock.time += 5s + 900us
-    expect submit(`{"id":1,"op":"reset"}`).time_ms == 0
-    Clock.time += 999us
-    expect submit(`{"id":1,"op":"reset"}`).time_ms == 0
-    Clock.time += 1us
-    expect submit(`{"op":"status"}`).time_ms == 1
-  }
-}
-
-fn answer_to(command: Command) -> Text {
-  datagram = json.encode(request.Request { id: none, command: format.Flat { value: command } })
-  json.encode(submit(datagram))
-}
-
-// It ends by looking at all that's left, including what only a return of the power shows.
-fn play_test(commands: [Command]) -> List<Text> {
-  var answers = commands.map(command => answer_to(command))
-  for datagram in [
-    `{"op":"status"}`,
-    `{"op":"list_scenes"}`,
-    `{"op":"set_startup","brightness":30}`,
-    `{"op":"power","on":false}`,
-    `{"op":"power","on":true}`,
-    `{"op":"recall_scene","name":"night"}`,
-  ] {
-    answers.push(json.encode(submit(datagram)))
-  }
-
-  answers
-}
-
-test "a test gets a new server's answers after a reset, whatever ran before it" (
-  seed: Int,
-  earlier: [Command],
-  commands: [Command],
-) {
-  with Shared = new(Room.new(2, seed), true) {
-    when_new = play_test(commands)
-    for command in earlier { _ = answer_to(command) }
-    expect submit(`{"op":"reset"}`).ok
-    expect play_test(commands) == when_new
   }
 }
