@@ -2,7 +2,7 @@
 import tasks
 import server/scenarios { udp_connect_to }
 import ../helpers { OnlineReport, online_reports }
-import ../reply { SettingReport, StartupReport }
+import ../reply { ByEmitter, SettingReport, StartupReport }
 import ./client {
   advance, any_reports, ask, cut, cycle, fade_at, power, reports, restore, send, set, status_of,
   with_room,
@@ -11,6 +11,10 @@ import ./client {
 with scenarios
 
 const factory_light: SettingReport = SettingReport { xy: (0.46, 0.411), brightness: 100 }
+
+fn all_emitters_at(value: Int) -> ByEmitter {
+  ByEmitter { red: value, green: value, blue: value, warm_white: value, cool_white: value }
+}
 
 test "an offline lamp reports only its number, its temperature and its age" {
   with_room(lamp_count: 6, () => {
@@ -140,11 +144,23 @@ test "a startup replaces the last one whole, and fades in from darkness like any
     back = cycle(1)
     expect back.requested == SettingReport { xy: (0.3135, 0.3235), brightness: 40 }
     expect back.fade == fade_at((0.3135, 0.3235), 0, 2000)
-    expect back.drive == reply.ByEmitter { red: 0, green: 0, blue: 0, warm_white: 0, cool_white: 0 }
+    expect back.drive == all_emitters_at(0)
     rising = advance(500)
     expect rising.reached().brightness == 10 and restore(1) == rising
     expect set(`"brightness":0,"fade_ms":1000`).drive == rising.drive
     expect advance(500).reached().brightness == 5
+  })
+}
+
+test "a startup at brightness 0 still takes its whole fade" {
+  with_room(lamp_count: 6, () => {
+    startup =
+      `{"op":"set_startup","lamps":[1],"color":{"kelvin":6500},"brightness":0,"fade_ms":3000}`
+    expect ask(startup).ok
+    back = cycle(1)
+    expect back.actual.xy is none and back.fade == fade_at((0.3135, 0.3235), 0, 3000)
+    expect advance(2999).fade?.remaining_ms == 1
+    expect advance(1).fade is none
   })
 }
 
@@ -166,8 +182,25 @@ test "a lamp keeps its heat through a cut, cools while it's offline, and can be 
     _ = cut(1)
     aged = any_reports(`{"op":"age","hours":5000}`)[0]
     expect aged.offline == true
-    expect aged.age_hours
-      == reply.ByEmitter { red: 5000, green: 5000, blue: 5000, warm_white: 5000, cool_white: 5000 }
+    expect aged.age_hours == all_emitters_at(5000)
+  })
+}
+
+test "a lamp that's chosen twice is reached once, and an age reaches it offline but a startup doesn't" {
+  with_room(lamp_count: 6, () => {
+    expect ask(`{"op":"power","on":false,"lamps":[2,2]}`).ok
+    aged = any_reports(`{"op":"age","hours":700,"lamps":[2,1,2]}`)
+    expect aged.map(report => report.lamp) == [1, 2]
+    expect aged.all(report => report.age_hours == all_emitters_at(700))
+    expect ask(`{"op":"set_startup","brightness":9,"lamps":[2,1,2]}`).ok
+
+    missed = reports(`{"op":"power","on":true,"lamps":[2,2]}`)
+    expect missed.map(report => (report.lamp, report.requested)) == [(2, factory_light)]
+    _ = cut(1)
+    obeyed = reports(`{"op":"power","on":true,"lamps":[1,1]}`)
+    expect obeyed.map(report => (report.lamp, report.requested))
+      == [(1, SettingReport { xy: (0.4599, 0.4106), brightness: 9 })]
+    expect status_of(3).actual.xy is none and status_of(3).age_hours == all_emitters_at(0)
   })
 }
 

@@ -1,9 +1,15 @@
 // How requests are read, answered and refused.
 import tasks
 import server/scenarios { udp_connect_to }
+import ../reply { ProblemCode }
 import ./client { ask, reports, send, set, with_room }
 
 with scenarios
+
+fn refusal(datagram: Str) -> (ProblemCode, Text) {
+  problem = ask(datagram).error else panic("the request is refused")
+  (problem.code, problem.message)
+}
 
 test "chosen lamps are reported in order, once each" {
   with_room(() => {
@@ -103,6 +109,60 @@ test "a refused command changes nothing" {
   })
 }
 
+test "every command that chooses lamps names the first unknown one, and changes nothing" {
+  with_room(lamp_count: 6, () => {
+    before = (send(`{"op":"status"}`), send(`{"op":"list_scenes"}`))
+    for datagram in [
+      `{"op":"status","lamps":[1,9,0]}`,
+      `{"op":"set","brightness":50,"lamps":[1,9,0]}`,
+      `{"op":"age","hours":700,"lamps":[1,9,0]}`,
+      `{"op":"power","on":false,"lamps":[1,9,0]}`,
+      `{"op":"set_startup","brightness":9,"lamps":[1,9,0]}`,
+      `{"op":"save_scene","name":"a","lamps":[1,9,0]}`,
+    ] {
+      expect refusal(datagram) == (:unknown_lamp, "there's no lamp 9")
+      expect (send(`{"op":"status"}`), send(`{"op":"list_scenes"}`)) == before
+    }
+  })
+}
+
+test "a set needs a color or a brightness, but a startup doesn't" {
+  with_room(lamp_count: 6, () => {
+    expect refusal(`{"op":"set","fade_ms":5}`) == (:bad_request, "needs a color or a brightness")
+    expect send(`{"op":"set_startup","fade_ms":5}`).count(`"startup":{"fade_ms":5}`) == 6
+    expect refusal(`{"op":"set_startup","color":null}`) == (:bad_request, `"color": is null`)
+  })
+}
+
+test "a number just past its limit is refused" {
+  with_room(lamp_count: 6, () => {
+    expect set(`"color":{"kelvin":15000}`).requested.xy == (0.2636, 0.2671)
+    for datagram in [
+      `{"op":"set","color":{"kelvin":15001}}`,
+      `{"op":"advance","ms":600001}`,
+      `{"op":"age","hours":1000001}`,
+      `{"op":"ambient","celsius":-40.01}`,
+    ] {
+      expect ask(datagram).error?.code == :bad_request
+    }
+  })
+}
+
+test "a whole number can't have a point or an exponent, but a brightness can" {
+  with_room(lamp_count: 6, () => {
+    for datagram in [
+      `{"op":"set","color":{"kelvin":2700.0}}`,
+      `{"op":"set","brightness":5,"fade_ms":1e3}`,
+      `{"id":1.0,"op":"status"}`,
+    ] {
+      answer = ask(datagram)
+      expect answer.error?.code == :bad_request and answer.id is none
+    }
+
+    expect set(`"brightness":5e1`).requested.brightness == 50
+  })
+}
+
 test "a misspelled field is refused, and not taken to mean every lamp" {
   with_room(() => {
     expect ask(`{"op":"status","lamp":1}`).error?.code == :bad_request
@@ -134,6 +194,8 @@ test "a datagram that isn't a request gets no reply" {
   with_room(() => {
     expect send([0, 1, 255]) == ""
     expect send(`{"op":"status"`) == ""
+    expect send(`{"op":"set","brightness":5,"brightness":6}`) == ""
+    expect send(`{"id":1}`) == ""
     expect send(send(`{"op":"dance"}`)) == ""
     expect send(`{"op":"status"}`.pad_end(4097)) == ""
     expect ask(`{"op":"status"}`.pad_end(4096)).ok

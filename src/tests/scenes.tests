@@ -1,6 +1,6 @@
 // Saving, recalling and deleting scenes, as an app sees it.
 import server/scenarios
-import ../reply { SettingReport }
+import ../reply { Reply, SettingReport }
 import ./client { ask, recall, reports, send, with_room }
 
 with scenarios
@@ -25,6 +25,20 @@ test "a deleted scene is gone" {
       == `{"ok":true,"scenes":["daylight","evening","reading"]}`
     expect ask(`{"op":"recall_scene","name":"night"}`).error?.code == :unknown_scene
     expect ask(`{"op":"delete_scene","name":"night"}`).error?.code == :unknown_scene
+  })
+}
+
+fn save(name: Str) -> Reply { ask("\{\"op\":\"save_scene\",\"name\":\"{name}\"}") }
+
+test "a scene's name has 1 to 64 bytes, and is compared exactly" {
+  with_room(lamp_count: 6, () => {
+    longest = "å".repeat(32)
+    expect save("Night").ok and save("night ").ok and save(longest).ok
+    expect ask(`{"op":"list_scenes"}`).scenes is some(names)
+      and names == ["Night", "daylight", "evening", "night", "night ", "reading", longest]
+    expect save(longest + "a").error?.code == :bad_request
+    expect save("").error?.code == :bad_request
+    expect ask(`{"op":"recall_scene","name":"NIGHT"}`).error?.code == :unknown_scene
   })
 }
 

@@ -3,7 +3,7 @@ import json
 import server/scenarios { udp_connect_to, udp_listen_at, write_bytes }
 import /src/helpers { online_reports }
 import /src/reply { Reply }
-import ../client { ask, reports, reset, send, status_of, with_room }
+import ../client { ask, cut, reports, reset, send, status_of, with_room }
 
 with scenarios
 
@@ -56,6 +56,18 @@ test "only the reply to a skipped command says that it's a repeat" {
         expect not answer.contains("repeat")
       }
     }
+  })
+}
+
+test "a repeat is ok where the command would now be refused, and one more space makes it new" {
+  with_room(lamp_count: 6, () => {
+    first = `{"id":1,"op":"save_scene","name":"a"}`
+    expect ask(first).ok and ask(`{"op":"delete_scene","name":"a"}`).ok
+    _ = cut(4)
+    expect send(first)
+      == `{"id":1,"ok":true,"repeat":true,"scenes":["daylight","evening","night","reading"]}`
+    expect send(`{"id":1, "op":"save_scene","name":"a"}`)
+      == `{"id":1,"ok":false,"error":{"code":"lamp_offline","message":"lamp 4 is offline"}}`
   })
 }
 
