@@ -35,6 +35,13 @@ pub data Light {
   limit: Limit?,
 }
 
+// What a command tells each of the lamps that it chooses.
+pub type Instruction =
+  | set(change: Change, fade_ms: FadeMs)
+  | set_startup(Startup)
+  | set_age(Hours)
+  | switch_power(on: Bool)
+
 pub fn Lamp.new(edit rng: random.Rng) -> Lamp {
   Lamp { grades: emitter.tabulate(_ => emitter.random_grade(edit rng)) }
 }
@@ -51,6 +58,29 @@ pub spec fn Lamp.is_new(self) -> Bool {
 
 // Without power, this stays as it was when the power went.
 pub fn Lamp.requested(self) -> Setting { @fade.target() }
+
+pub fn Lamp.follow(edit self, instruction: Instruction, now_ms: Size) {
+  claim @has_followed(old self, instruction, now_ms)
+
+  match instruction {
+    :set(change, fade_ms) => @request(change, fade_ms)
+    :set_startup(wanted) => @set_startup(wanted)
+    :set_age(hours) => @set_age(hours)
+    :switch_power(on) => @switch_power(on, now_ms)
+  }
+}
+
+// Whether this is `before`, just after that instruction. An offline lamp misses a set and a
+// startup, but it can be aged and switched.
+pub spec fn Lamp.has_followed(self, before: Lamp, instruction: Instruction, now_ms: Size) -> Bool {
+  match instruction {
+    :set(_, _) | :set_startup(_) if not before.has_power => self == before
+    :set(change, fade_ms) => @has_obeyed(before, change, fade_ms)
+    :set_startup(wanted) => self == Lamp { ..before, startup: wanted }
+    :set_age(hours) => @is_aged(before, hours)
+    :switch_power(on) => @is_switched(before, on, now_ms)
+  }
+}
 
 pub fn Lamp.request(edit self, change: Change, fade_ms: FadeMs) {
   claim never panics
@@ -82,16 +112,11 @@ pub spec fn Lamp.has_reached(self, change: Change) -> Bool {
   @fade.arrives_in(change, 0) and @requested().changed_by(change) == @requested()
 }
 
-pub fn Lamp.set_startup(edit self, wanted: Startup) {
+fn Lamp.set_startup(edit self, wanted: Startup) {
   if @has_power { @startup = wanted }
 }
 
-// Whether this is `before`, with that startup.
-pub spec fn Lamp.has_new_startup(self, before: Lamp, wanted: Startup) -> Bool {
-  self == Lamp { ..before, startup: wanted }
-}
-
-pub fn Lamp.switch_power(edit self, on: Bool, now_ms: Size) {
+fn Lamp.switch_power(edit self, on: Bool, now_ms: Size) {
   claim never panics
   claim @is_switched(old self, on, now_ms)
 
@@ -101,7 +126,7 @@ pub fn Lamp.switch_power(edit self, on: Bool, now_ms: Size) {
 
 // Whether this is `before`, just after its power was switched. It has the same temperature, age and
 // startup.
-pub spec fn Lamp.is_switched(self, before: Lamp, on: Bool, now_ms: Size) -> Bool {
+spec fn Lamp.is_switched(self, before: Lamp, on: Bool, now_ms: Size) -> Bool {
   opaque
 
   if on == before.has_power { return self == before }
@@ -152,10 +177,10 @@ pub fn Lamp.age_hours(self, of: Emitter) -> Age {
   @wear[Int(of)].hours()
 }
 
-pub fn Lamp.set_age(edit self, hours: Hours) { @wear = [Wear.after(hours); 5] }
+fn Lamp.set_age(edit self, hours: Hours) { @wear = [Wear.after(hours); 5] }
 
 // Whether this is `before`, with every emitter made that old.
-pub spec fn Lamp.is_aged(self, before: Lamp, hours: Hours) -> Bool {
+spec fn Lamp.is_aged(self, before: Lamp, hours: Hours) -> Bool {
   Emitter.all.all(each => @age_hours(each) == hours) and self == Lamp { ..before, wear: @wear }
 }
 

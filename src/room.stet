@@ -4,11 +4,9 @@ part proofs/room
 import random
 import ./fade { FadeMs }
 import ./heat { Ambient, tick_ms }
-import ./lamp { Lamp }
+import ./lamp { Instruction, Lamp }
 import ./scenes { Scene, Scenes }
 import ./setting { Change }
-import ./startup { Startup }
-import ./wear { Hours }
 
 // A report on this many lamps still fits in one datagram.
 pub const max_lamps = 100
@@ -115,16 +113,16 @@ pub fn Room.select(self, choice: List<Int>?) -> List<Int> {
   numbers.filter(number => chosen.has(number))
 }
 
-pub fn Room.set(edit self, choice: List<Int>?, change: Change, fade_ms: FadeMs) {
+pub fn Room.instruct(edit self, choice: List<Int>?, instruction: Instruction) {
   claim succeeds == (old self).has_all(choice)
   claim if fails { identical(self, old self) }
   claim @differs_only_in_lamps(old self)
 
-  // It reaches just the chosen lamps that have power.
+  // It reaches just the chosen lamps.
   claim if succeeds {
     every index, before in old @lamps {
-      if before.has_power and is_chosen(choice, index + 1) {
-        @lamps[index].has_obeyed(before, change, fade_ms)
+      if is_chosen(choice, index + 1) {
+        @lamps[index].has_followed(before, instruction, @time_ms)
       } else {
         @lamps[index] == before
       }
@@ -132,22 +130,25 @@ pub fn Room.set(edit self, choice: List<Int>?, change: Change, fade_ms: FadeMs) 
   }
 
   // Starting a fade never causes a jump.
-  claim if fade_ms > 0 { @has_drives_of(old self) }
+  claim if instruction is :set(_, fade_ms) and fade_ms > 0 { @has_drives_of(old self) }
 
-  // A command never changes the course of a part that it doesn't name.
-  claim every index, before in old @lamps { @lamps[index].fade.keeps_course(before.fade, change) }
+  // A set never changes the course of a part that it doesn't name.
+  claim if instruction is :set(change, _) {
+    every index, before in old @lamps { @lamps[index].fade.keeps_course(before.fade, change) }
+  }
 
   numbers = @select(choice)
   for at, number in numbers {
+    // The prover needs the claim again here, of the lamps that are done.
     invariant every index, before in old @lamps {
-      if before.has_power and numbers[..at].has(index + 1) {
-        @lamps[index].has_obeyed(before, change, fade_ms)
+      if numbers[..at].has(index + 1) {
+        @lamps[index].has_followed(before, instruction, @time_ms)
       } else {
         @lamps[index] == before
       }
     }
 
-    @lamps[number - 1].request(change, fade_ms)
+    @lamps[number - 1].follow(instruction, @time_ms)
   }
 }
 
@@ -201,6 +202,7 @@ pub fn Room.recall_scene(edit self, name: Str, fade_ms: FadeMs) {
 
   scene = @scenes.get(name)
   for number, wanted in scene {
+    // The prover needs the claim again here, of the lamps that are done.
     invariant every index, before in old @lamps {
       if before.has_power and not _rest.has(index + 1) and scene.get(index + 1) is some(done) {
         @lamps[index].has_obeyed(before, done.as_change(), fade_ms)
@@ -210,96 +212,6 @@ pub fn Room.recall_scene(edit self, name: Str, fade_ms: FadeMs) {
     }
 
     @lamps[number - 1].request(wanted.as_change(), fade_ms)
-  }
-}
-
-pub fn Room.set_age(edit self, choice: List<Int>?, hours: Hours) {
-  claim succeeds == (old self).has_all(choice)
-  claim if fails { identical(self, old self) }
-  claim @differs_only_in_lamps(old self)
-
-  // It reaches just the chosen lamps.
-  claim if succeeds {
-    every index, before in old @lamps {
-      if is_chosen(choice, index + 1) {
-        @lamps[index].is_aged(before, hours)
-      } else {
-        @lamps[index] == before
-      }
-    }
-  }
-
-  numbers = @select(choice)
-  for at, number in numbers {
-    invariant every index, before in old @lamps {
-      if numbers[..at].has(index + 1) {
-        @lamps[index].is_aged(before, hours)
-      } else {
-        @lamps[index] == before
-      }
-    }
-
-    @lamps[number - 1].set_age(hours)
-  }
-}
-
-pub fn Room.set_startup(edit self, choice: List<Int>?, wanted: Startup) {
-  claim succeeds == (old self).has_all(choice)
-  claim if fails { identical(self, old self) }
-  claim @differs_only_in_lamps(old self)
-
-  // It reaches just the chosen lamps that have power, and changes only their startup.
-  claim if succeeds {
-    every index, before in old @lamps {
-      if before.has_power and is_chosen(choice, index + 1) {
-        @lamps[index].has_new_startup(before, wanted)
-      } else {
-        @lamps[index] == before
-      }
-    }
-  }
-
-  numbers = @select(choice)
-  for at, number in numbers {
-    invariant every index, before in old @lamps {
-      if before.has_power and numbers[..at].has(index + 1) {
-        @lamps[index].has_new_startup(before, wanted)
-      } else {
-        @lamps[index] == before
-      }
-    }
-
-    @lamps[number - 1].set_startup(wanted)
-  }
-}
-
-pub fn Room.switch_power(edit self, choice: List<Int>?, on: Bool) {
-  claim succeeds == (old self).has_all(choice)
-  claim if fails { identical(self, old self) }
-  claim @differs_only_in_lamps(old self)
-
-  // It reaches just the chosen lamps.
-  claim if succeeds {
-    every index, before in old @lamps {
-      if is_chosen(choice, index + 1) {
-        @lamps[index].is_switched(before, on, @time_ms)
-      } else {
-        @lamps[index] == before
-      }
-    }
-  }
-
-  numbers = @select(choice)
-  for at, number in numbers {
-    invariant every index, before in old @lamps {
-      if numbers[..at].has(index + 1) {
-        @lamps[index].is_switched(before, on, @time_ms)
-      } else {
-        @lamps[index] == before
-      }
-    }
-
-    @lamps[number - 1].switch_power(on, @time_ms)
   }
 }
 

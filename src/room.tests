@@ -2,12 +2,13 @@ import ./color { Color }
 import ./drive
 import ./emitter { Emitter }
 import ./setting { Setting }
+import ./startup { Startup }
 
 type Gap = Int where 0 <= it <= 1500
 
 test "time has the same effect however it's divided" (wanted: Color, gaps: [Gap]) {
   var polled = Room.new(2, 1)
-  polled.set(none, Change { color: wanted, brightness: 10_000 }, 2500)
+  polled.instruct(none, :set(Change { color: wanted, brightness: 10_000 }, 2500))
   var left_alone = copy polled
   for gap in gaps { polled.advance(gap) }
   left_alone.advance(gaps.sum())
@@ -34,7 +35,7 @@ test "aging reaches just the chosen lamps, and leaves their fades alone" {
   var played = Room.new(3, 1)
   played.recall_scene("daylight", 700)
   before = copy played.lamps
-  played.set_age([2], 1234)
+  played.instruct([2], :set_age(1234))
   expect played.lamp(1) == before[0] and played.lamp(3) == before[2]
   expect played.lamp(2).fade == before[1].fade
   expect Emitter.all.all(each => played.lamp(2).age_hours(each) == 1234)
@@ -94,11 +95,12 @@ fn Model.come_back(edit self) -> FadeMs {
 
 fn Room.obey(edit self, order: Order) {
   match order {
-    :set(change, span) => @set(none, change, span.ms)
-    :set_startup(change, span) => @set_startup(none, Startup { change, fade_ms: span.ms })
-    :cut => @switch_power([1], false)
-    :restore => @switch_power([1], true)
-    :cycle => for on in [false, true] { @switch_power([1], on) }
+    :set(change, span) => @instruct(none, :set(change, span.ms))
+    :set_startup(change, span) =>
+      @instruct(none, :set_startup(Startup { change, fade_ms: span.ms }))
+    :cut => @instruct([1], :switch_power(false))
+    :restore => @instruct([1], :switch_power(true))
+    :cycle => for on in [false, true] { @instruct([1], :switch_power(on)) }
     :wait(span) => @advance(span.ms)
   }
 }

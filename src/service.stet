@@ -172,13 +172,12 @@ fn apply(edit room: Room, command: Command) {
 
   // The room is told just what the caller asked for.
   claim match command {
-    :set(light) =>
-      Room.set(choice: light.lamps, change: light.change(), fade_ms: light.fade_ms) called
+    :set(light) => Room.instruct(_, light.lamps, :set(light.change(), light.fade_ms)) called
     :recall_scene(scene) => Room.recall_scene(name: scene.name, fade_ms: scene.fade_ms) called
     :save_scene(scene) => Room.save_scene(name: scene.name, choice: scene.lamps) called
-    :age(age) => Room.set_age(choice: age.lamps, hours: age.hours) called
-    :power(power) => Room.switch_power(choice: power.lamps, on: power.on) called
-    :set_startup(given) => Room.set_startup(choice: given.lamps, wanted: given.startup()) called
+    :age(age) => Room.instruct(_, age.lamps, :set_age(age.hours)) called
+    :power(power) => Room.instruct(_, power.lamps, :switch_power(power.on)) called
+    :set_startup(given) => Room.instruct(_, given.lamps, :set_startup(given.startup())) called
     :delete_scene(scene) => room.scenes.find(scene.name) is none
     :advance(span) => Room.advance(ms: span.ms) called
     :ambient(air) => room.ambient == air.ambient()
@@ -202,10 +201,13 @@ fn apply(edit room: Room, command: Command) {
     else => identical(room.scenes, (old room).scenes)
   }
 
-  claim Room.set.calls.size + Room.recall_scene.calls.size + Room.set_age.calls.size
-    == if command is :set(_) | :recall_scene(_) | :age(_) { 1 } else { 0 }
-  claim Room.switch_power.calls.size == if command is :power(_) { 1 } else { 0 }
-  claim Room.set_startup.calls.size == if command is :set_startup(_) { 1 } else { 0 }
+  claim Room.instruct.calls.size + Room.recall_scene.calls.size
+    == if command is :set(_) | :recall_scene(_) | :age(_) | :power(_) | :set_startup(_) {
+      1
+    } else {
+      0
+    }
+
   claim Room.reset.calls.size == if command is :reset { 1 } else { 0 }
 
   // No command changes what a reset goes back to.
@@ -217,15 +219,15 @@ fn apply(edit room: Room, command: Command) {
 
   match command {
     :status(_) | :list_scenes => {}
-    :set(light) => room.set(light.lamps, light.change(), light.fade_ms)
+    :set(light) => room.instruct(light.lamps, :set(light.change(), light.fade_ms))
     :save_scene(scene) => room.save_scene(scene.name, scene.lamps)
     :recall_scene(scene) => room.recall_scene(scene.name, scene.fade_ms)
     :delete_scene(scene) => room.scenes.delete(scene.name)
     :advance(span) => room.advance(span.ms)
     :ambient(air) => room.ambient = air.ambient()
-    :age(age) => room.set_age(age.lamps, age.hours)
-    :power(power) => room.switch_power(power.lamps, power.on)
-    :set_startup(given) => room.set_startup(given.lamps, given.startup())
+    :age(age) => room.instruct(age.lamps, :set_age(age.hours))
+    :power(power) => room.instruct(power.lamps, :switch_power(power.on))
+    :set_startup(given) => room.instruct(given.lamps, :set_startup(given.startup()))
     :reset => room.reset()
   }
 }

@@ -13,10 +13,10 @@ pub fn set_ends_as_direct_command(
   require wait_ms >= fade_ms
   claim if (old room).has_all(choice) { succeeds and result }
 
-  room.set(choice, change, fade_ms)
+  room.instruct(choice, :set(change, fade_ms))
   room.advance(wait_ms)
   spec faded = room
-  room.set(choice, change, 0)
+  room.instruct(choice, :set(change, 0))
   proof_only(room.has_drives_of(faded))
 }
 
@@ -47,10 +47,10 @@ pub fn startup_ends_as_direct_command(
   require wait_ms >= room.lamp(number).startup.fade_ms
   claim succeeds and result
 
-  room.switch_power([number], true)
+  room.instruct([number], :switch_power(true))
   wanted = room.lamp(number).requested()
   room.advance(wait_ms)
   spec faded = room
-  room.set([number], wanted.as_change(), 0)
+  room.instruct([number], :set(wanted.as_change(), 0))
   proof_only(room.has_drives_of(faded))
 }
