@@ -19,11 +19,13 @@ pub type LampCount = Int where 1 <= it <= max_lamps
 pub data UnknownLamp { number: Int }
 pub data LampOffline { number: Int }
 
+// `spare_time` is the part of a millisecond that has passed, but isn't in `time_ms` yet.
 pub type Room {
   seed: Int,
   lamps: List<Lamp>,
   pub scenes: Scenes,
   pub readonly time_ms: Size = 0,
+  spare_time: Duration = 0s,
   pub ambient: Ambient = heat.room_temperature,
 }
 
@@ -213,6 +215,13 @@ pub fn Room.recall_scene(edit self, name: Str, fade_ms: FadeMs) {
 
     @lamps[number - 1].request(wanted.as_change(), fade_ms)
   }
+}
+
+// What's left of a millisecond is kept for next time, or frequent requests would slow the clock.
+pub fn Room.follow_clock(edit self, elapsed: Duration) {
+  owed = @spare_time + elapsed
+  @advance(owed.ms())
+  @spare_time = owed - Duration.from_ms(owed.ms())
 }
 
 // Ticks fall at fixed times, so how often callers look at the room makes no difference to it.

@@ -118,7 +118,7 @@ fn State.carry_out(edit self, id: Int?, command: Command, sent: Sent, now: Monot
   }
 
   // A manual clock stays manual, and a real one real.
-  claim (@synced_at is none) == (old @synced_at is none)
+  claim @synced_at == old @synced_at
 
   claim @recent.keeps_all(old @recent)
   claim before apply(_, applied) { identical(applied, command) }
@@ -137,22 +137,14 @@ fn State.carry_out(edit self, id: Int?, command: Command, sent: Sent, now: Monot
   claim if succeeds { answers(result, command, @room) }
 
   is_repeat = id is not none and not command.is_query() and not @recent.add(sent, now)
-  if not is_repeat {
-    apply(edit @room, command)
-
-    // The part of a millisecond that `catch_up` kept is from before the reset.
-    if command is :reset and @synced_at is not none { @synced_at = now }
-  }
-
+  if not is_repeat { apply(edit @room, command) }
   Reply { ..describe(@room, command), repeat: if is_repeat { true } else { none } }
 }
 
-// What's left of a millisecond is kept for next time, or frequent requests would slow the clock.
 fn State.catch_up(edit self, now: MonotonicTime) {
   since = @synced_at else return
-  ms = (now - since).ms()
-  @room.advance(ms)
-  @synced_at = since + Duration.from_ms(ms)
+  @room.follow_clock(now - since)
+  @synced_at = now
 }
 
 fn apply(edit room: Room, command: Command) {
