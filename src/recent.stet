@@ -61,7 +61,6 @@ pub fn Recent.add(edit self, sent: Sent, now: MonotonicTime) -> Bool fails Busy 
   }
 
   claim if fails { @time_of(sent) is none and not @has_room_for(sent) }
-  claim @keeps_all(old self)
   claim every other: Sent {
     other == sent or @time_of(other) == (old self).time_of(other)
   }

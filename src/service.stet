@@ -94,51 +94,42 @@ fn run(id: Int?, command: Command, sent: Sent) -> Reply {
 
 // A repeat isn't carried out. It's told so, and how things stand now.
 fn State.carry_out(edit self, id: Int?, command: Command, sent: Sent, now: MonotonicTime) -> Reply {
-  spec is_looking = command is :status(_) | :list_scenes
+  spec outcome = outcome_for(id, command, sent, old @recent)
+  claim match outcome {
+    :query => apply.calls.size == 1 and identical(@room, old @room)
+    :repeat => apply.calls.size == 0 and identical(@room, old @room)
+    :busy => apply.calls.size + describe.calls.size == 0
+    :new => apply.calls.size == 1 and (id is none or @recent.time_of(sent) == now)
+  }
 
-  // A refusal, a query and a repeat all leave the room as it was.
-  claim if fails or is_looking { identical(@room, old @room) }
-  claim if id is not none and (old @recent).time_of(sent) is not none {
+  // It adds no refusal but `busy`, and a refusal leaves the room as it was.
+  claim (Recent.add failed _) == (outcome is :busy)
+  claim fails == (outcome is :busy or apply failed _ or describe failed _)
+  claim if fails {
     identical(@room, old @room)
+  } else {
+    answers(result, command, @room)
+      and result.repeat == if outcome is :repeat { true } else { none }
   }
 
-  // Any other command is carried out unless it's `busy`, and if it has an id, its repeats will be
-  // known.
-  claim if not (Recent.add failed _) and (id is none or (old @recent).time_of(sent) is none) {
-    apply.calls.size == 1 and (id is none or is_looking or @recent.time_of(sent) == now)
-  }
-
-  // Only a new command with an id is `busy`, for want of room, and nothing else is tried first.
-  claim if Recent.add failed _ {
-    id is not none
-      and not is_looking
-      and (old @recent).time_of(sent) is none
-      and not @recent.has_room_for(sent)
-      and apply.calls.size + describe.calls.size == 0
-  }
-
-  // A manual clock stays manual, and a real one real.
-  claim @synced_at == old @synced_at
-
-  claim @recent.keeps_all(old @recent)
+  // Whatever the outcome, it applies no other command, forgets none, and leaves the clock alone.
   claim before apply(_, applied) { identical(applied, command) }
-
-  // The caller is told just when its command was skipped, and only a repeat is skipped.
-  claim if succeeds {
-    result.repeat == if apply.calls.size == 0 { true } else { none }
-  }
-
-  claim if succeeds and result.repeat is not none {
-    id is not none and not is_looking and (old @recent).time_of(sent) is not none
-  }
-
-  // It adds no refusal of its own.
-  claim fails == (Recent.add failed _ or apply failed _ or describe failed _)
-  claim if succeeds { answers(result, command, @room) }
+  claim @recent.keeps_all(old @recent) and @synced_at == old @synced_at
 
   is_repeat = id is not none and not command.is_query() and not @recent.add(sent, now)
   if not is_repeat { apply(edit @room, command) }
   Reply { ..describe(@room, command), repeat: if is_repeat { true } else { none } }
+}
+
+// What becomes of a request, for the claims above. `busy` is the refusal that comes before all
+// others, since the room can only refuse what reaches it.
+spec type Outcome = query | repeat | busy | new
+
+spec fn outcome_for(id: Int?, command: Command, sent: Sent, recent: Recent) -> Outcome {
+  if command is :status(_) | :list_scenes { return :query }
+  if id is none { return :new }
+  if recent.time_of(sent) is not none { return :repeat }
+  if recent.has_room_for(sent) { :new } else { :busy }
 }
 
 fn State.catch_up(edit self, now: MonotonicTime) {
