@@ -1,4 +1,4 @@
-// The room of lamps. It has a time of its own, which only `advance` and `reset` move.
+// The room of lamps. It has a time of its own, which only `advance` moves on.
 part proofs/room
 
 import random
@@ -41,26 +41,22 @@ pub fn Room.new(lamp_count: LampCount, seed: Int) -> Room {
   }
 }
 
-// The room is built afresh, so that no part of it can be overlooked.
-pub fn Room.reset(edit self) {
+// The room that a reset leaves. It's built afresh, so that no part of it can be overlooked.
+pub fn Room.as_new(self) -> Room {
   // It's the very room that a server with the same options starts with.
   claim every lamp_count: LampCount, seed: Int {
-    if (old self).has_options(lamp_count, seed) { identical(self, Room.new(lamp_count, seed)) }
+    if @has_options(lamp_count, seed) { identical(result, Room.new(lamp_count, seed)) }
   }
 
   // Nothing is left of the test before.
-  claim @time_ms == 0 and @ambient == 2500
-  claim every each in @lamps { each.is_new() }
+  claim result.time_ms == 0 and result.ambient == 2500
+  claim every each in result.lamps { each.is_new() }
 
-  self = Room.new(@lamps.size, @seed)
+  Room.new(@lamps.size, @seed)
 }
 
-pub spec fn Room.has_options(self, lamp_count: Int, seed: Int) -> Bool {
+spec fn Room.has_options(self, lamp_count: Int, seed: Int) -> Bool {
   @lamps.size == lamp_count and @seed == seed
-}
-
-pub spec fn Room.has_options_of(self, other: Room) -> Bool {
-  @has_options(other.lamps.size, other.seed)
 }
 
 fn lamp_numbers(count: Size) -> List<Int> {
@@ -160,8 +156,7 @@ pub fn Room.save_scene(edit self, name: Str, choice: List<Int>?) {
       and (old self).has_power_in_all(choice)
       and (old @scenes).can_save(name))
   claim if fails { identical(self, old self) }
-  claim identical(self, Room { ..old self, scenes: @scenes })
-  claim @scenes.differs_only_at(old @scenes, name)
+  claim @differs_only_in_scene(old self, name)
 
   // It has what the chosen lamps were asked for, and not where their fades have got to.
   claim if succeeds {
@@ -233,9 +228,8 @@ pub fn Room.advance(edit self, ms: Size) {
   claim terminates
 
   // Each fade moves by just the time that has passed.
-  claim @time_ms == old @time_ms + ms and @lamps.size == old @lamps.size
+  claim @is_later_by(old self, ms)
   claim every index, before in old @lamps { @lamps[index].fade == before.fade.after(ms) }
-  claim identical(self, Room { ..old self, lamps: @lamps, time_ms: @time_ms })
 
   // Time alone never switches a lamp's power, or changes how it comes back.
   claim every index, before in old @lamps { @lamps[index].is_powered_as(before) }
@@ -258,8 +252,24 @@ pub fn Room.advance(edit self, ms: Size) {
   }
 }
 
-spec fn Room.differs_only_in_lamps(self, before: Room) -> Bool {
+pub spec fn Room.differs_only_in_lamps(self, before: Room) -> Bool {
   @lamps.size == before.lamps.size and identical(self, Room { ..before, lamps: @lamps })
+}
+
+pub spec fn Room.differs_only_in_scene(self, before: Room, name: Str) -> Bool {
+  identical(self, Room { ..before, scenes: @scenes })
+    and @scenes.differs_only_at(before.scenes, name)
+}
+
+// Whether this is `before`, that much later. Only its lamps may have changed meanwhile.
+pub spec fn Room.is_later_by(self, before: Room, ms: Size) -> Bool {
+  @time_ms == before.time_ms + ms
+    and @lamps.size == before.lamps.size
+    and identical(self, Room { ..before, lamps: @lamps, time_ms: @time_ms })
+}
+
+pub spec fn Room.has_new_air(self, before: Room, ambient: Ambient) -> Bool {
+  identical(self, Room { ..before, ambient })
 }
 
 pub spec fn Room.has_drives_of(self, other: Room) -> Bool {

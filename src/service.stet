@@ -139,62 +139,9 @@ fn State.catch_up(edit self, now: MonotonicTime) {
 }
 
 fn apply(edit room: Room, command: Command) {
+  claim succeeds == is_possible(command, old room)
   claim if fails { identical(room, old room) }
-
-  // A command is refused only for a lamp or a scene that isn't there, a scene of an offline lamp,
-  // or a scene too many.
-  claim succeeds == match command {
-    :set(_) | :age(_) | :power(_) | :set_startup(_) => (old room).has_all(command.reported_lamps())
-    :save_scene(scene) => (old room).has_all(scene.lamps)
-      and (old room).has_power_in_all(scene.lamps)
-      and (old room).scenes.can_save(scene.name)
-    :recall_scene(scene) => (old room).scenes.find(scene.name) is not none
-    :delete_scene(scene) => (old room).scenes.find(scene.name) is not none
-    :status(_) | :list_scenes | :advance(_) | :ambient(_) | :reset => true
-  }
-
-  // The room is told just what the caller asked for.
-  claim match command {
-    :set(light) => Room.instruct(_, light.lamps, :set(light.change(), light.fade_ms)) called
-    :recall_scene(scene) => Room.recall_scene(name: scene.name, fade_ms: scene.fade_ms) called
-    :save_scene(scene) => Room.save_scene(name: scene.name, choice: scene.lamps) called
-    :age(age) => Room.instruct(_, age.lamps, :set_age(age.hours)) called
-    :power(power) => Room.instruct(_, power.lamps, :switch_power(power.on)) called
-    :set_startup(given) => Room.instruct(_, given.lamps, :set_startup(given.startup())) called
-    :delete_scene(scene) => room.scenes.find(scene.name) is none
-    :advance(span) => Room.advance(ms: span.ms) called
-    :ambient(air) => room.ambient == air.ambient()
-    :reset => every lamp_count: LampCount, seed: Int {
-      if (old room).has_options(lamp_count, seed) { identical(room, Room.new(lamp_count, seed)) }
-    }
-    :status(_) | :list_scenes => identical(room, old room)
-  }
-
-  // And nothing else happens to its clock, its air, its scenes or its lamps.
-  claim room.time_ms == match command {
-    :advance(span) => (old room).time_ms + span.ms
-    :reset => 0
-    else => (old room).time_ms
-  }
-
-  claim command is :ambient(_) | :reset or room.ambient == (old room).ambient
-  claim command is :reset or match command {
-    :save_scene(scene) => room.scenes.differs_only_at((old room).scenes, scene.name)
-    :delete_scene(scene) => room.scenes.differs_only_at((old room).scenes, scene.name)
-    else => identical(room.scenes, (old room).scenes)
-  }
-
-  claim Room.instruct.calls.size + Room.recall_scene.calls.size
-    == if command is :set(_) | :recall_scene(_) | :age(_) | :power(_) | :set_startup(_) {
-      1
-    } else {
-      0
-    }
-
-  claim Room.reset.calls.size == if command is :reset { 1 } else { 0 }
-
-  // No command changes what a reset goes back to.
-  claim room.has_options_of(old room)
+  claim is_passed_on(command) and has_just_its_effect(command, old room, room)
 
   // Starting a fade never causes a jump.
   claim if command is :set(light) and light.fade_ms > 0 { room.has_drives_of(old room) }
@@ -211,7 +158,56 @@ fn apply(edit room: Room, command: Command) {
     :age(age) => room.instruct(age.lamps, :set_age(age.hours))
     :power(power) => room.instruct(power.lamps, :switch_power(power.on))
     :set_startup(given) => room.instruct(given.lamps, :set_startup(given.startup()))
-    :reset => room.reset()
+    :reset => room = room.as_new()
+  }
+}
+
+// A command is refused only for a lamp or a scene that isn't there, a scene of an offline lamp, or
+// a scene too many.
+spec fn is_possible(command: Command, real: Room) -> Bool {
+  match command {
+    :set(_) | :age(_) | :power(_) | :set_startup(_) => real.has_all(command.reported_lamps())
+    :save_scene(scene) => real.has_all(scene.lamps)
+      and real.has_power_in_all(scene.lamps)
+      and real.scenes.can_save(scene.name)
+    :recall_scene(scene) => real.scenes.find(scene.name) is not none
+    :delete_scene(scene) => real.scenes.find(scene.name) is not none
+    :status(_) | :list_scenes | :advance(_) | :ambient(_) | :reset => true
+  }
+}
+
+// Whether the room was told just what the caller asked for, and nothing more. Each of these methods
+// has claims of its own. The other commands' whole effect is given below.
+spec fn is_passed_on(command: Command) -> Bool {
+  told_count = Room.instruct.calls.size
+    + Room.recall_scene.calls.size
+    + Room.save_scene.calls.size
+    + Room.advance.calls.size
+    + Room.as_new.calls.size
+  told_count <= 1 and match command {
+    :set(light) => Room.instruct(_, light.lamps, :set(light.change(), light.fade_ms)) called
+    :age(age) => Room.instruct(_, age.lamps, :set_age(age.hours)) called
+    :power(power) => Room.instruct(_, power.lamps, :switch_power(power.on)) called
+    :set_startup(given) => Room.instruct(_, given.lamps, :set_startup(given.startup())) called
+    :recall_scene(scene) => Room.recall_scene(_, scene.name, scene.fade_ms) called
+    :save_scene(scene) => Room.save_scene(_, scene.name, scene.lamps) called
+    :advance(span) => Room.advance(_, span.ms) called
+    :status(_) | :list_scenes | :delete_scene(_) | :ambient(_) | :reset => true
+  }
+}
+
+// Whether a command has changed only its own part of the room.
+spec fn has_just_its_effect(command: Command, before: Room, after: Room) -> Bool {
+  match command {
+    :status(_) | :list_scenes => identical(after, before)
+    :set(_) | :recall_scene(_) | :age(_) | :power(_) | :set_startup(_) =>
+      after.differs_only_in_lamps(before)
+    :save_scene(scene) => after.differs_only_in_scene(before, scene.name)
+    :delete_scene(scene) =>
+      after.differs_only_in_scene(before, scene.name) and after.scenes.find(scene.name) is none
+    :advance(span) => after.is_later_by(before, span.ms)
+    :ambient(air) => after.has_new_air(before, air.ambient())
+    :reset => identical(after, before.as_new())
   }
 }
 
