@@ -4,9 +4,9 @@ import io
 import net
 import serving
 import tasks
+import ./inbox { Datagram }
 import ./local_network { is_local, is_served }
 import ./recent
-import ./request
 import ./room { LampCount, Room }
 import ./service { Shared }
 
@@ -18,54 +18,9 @@ data Options is cli.Cli {
   manual_clock: Bool,    // time passes only when a caller advances it
 }
 
-// With a lower limit, a socket that drops many long datagrams in a row would say that it's empty.
-const max_udp_size = 65_535
-
 // A command is forgotten in just one way.
 claim never uses recent.Recent.forget_old except [service.forget_old]
-claim never uses service.forget_old except [receive_or_forget]
-
-data Datagram { sender: net.Peer, bytes: List<u8> }
-
-// Waits no longer than until a command's 30 seconds are up, so that an idle server forgets on time.
-fn next_datagram(socket: net.Socket) -> tasks.Next<Datagram> {
-  patience = if service.next_expiry() is some(due) { due - Clock.monotonic() } else { forever }
-  if patience <= 0s { return receive_or_forget(socket) }
-
-  var bytes = List<u8>()
-  match tasks.limit_waits(patience, () => Udp.receive(socket, edit bytes, request.max_size)) {
-    :ok(_, sender) => :ok(Datagram { sender, bytes })
-
-    // The time limit can show as a cancel. The pool sees a real one for itself.
-    :refused | :timed_out | :canceled => :not_yet
-    :closed | :malformed => :done
-  }
-}
-
-// Nothing says when a waiting datagram came, so it may be a copy that came in time. Old commands
-// are forgotten only once there's none.
-fn receive_or_forget(socket: net.Socket) -> tasks.Next<Datagram> {
-  // The 30 seconds are counted up to a time from before the socket was found empty.
-  claim before Udp.receive_now { Clock.monotonic called }
-  claim before service.forget_old(caught_up_at) {
-    Clock.monotonic.calls.size == 1
-      and Clock.monotonic returned caught_up_at
-      and last Udp.receive_now(_, _, max_bytes) returned :empty
-      and max_bytes >= 65_527
-  }
-
-  var bytes = List<u8>()
-  now = Clock.monotonic()
-  match Udp.receive_now(socket, edit bytes, max_udp_size) {
-    :ok(size, sender) if size <= request.max_size => :ok(Datagram { sender, bytes })
-    :ok(_, _) | :refused => :not_yet
-    :closed => :done
-    :empty => {
-      service.forget_old(now)
-      :not_yet
-    }
-  }
-}
+claim never uses service.forget_old except [inbox.receive_or_forget]
 
 fn handle_datagram(socket: net.Socket, datagram: Datagram) {
   // Only a caller on the local network reaches the room, or is sent anything.
@@ -88,7 +43,7 @@ fn serve(socket: net.Socket) -> Bool {
   tasks.workers<Datagram>(
     max_tasks: 1,
     limits: tasks.request_limits,
-    () => next_datagram(socket),
+    () => inbox.next_datagram(socket),
     datagram => handle_datagram(socket, datagram),
   )
   tasks.is_canceled()
