@@ -1,4 +1,9 @@
 // What callers may send. Each request is one JSON object in one datagram.
+//
+// An optional field may be left out, but a null is more likely a value that the app has lost. So
+// every record that has one needs `null_is_none = false`, just below it. The option doesn't reach
+// inner records, and one check of the whole datagram would change which fault a refusal names.
+// request.tests tries a null in every field of every command, so it fails if a new one lacks this.
 import format
 import json { Json }
 import ./color { Color, Kelvin, Rgb }
@@ -12,11 +17,13 @@ import ./wear { Hours }
 pub const max_size = 4096
 
 pub data Request { id: Int?, command: format.Flat<Command> }
+  where not command.value.sets_nothing(), "needs a color or a brightness"
+
 pub Request is Json { null_is_none = false }
 
 pub type Command =
   | status(Selection)
-  | set(SetLight)
+  | set(LightFields)
   | list_scenes
   | save_scene(SaveScene)
   | recall_scene(RecallScene)
@@ -25,10 +32,15 @@ pub type Command =
   | ambient(SetAmbient)
   | age(SetAge)
   | power(SwitchPower)
-  | set_startup(SetStartup)
+  | set_startup(LightFields)
   | reset
 
 pub Command is Json { tag = :member("op") }
+
+// A `set_startup` has the same fields, but may leave out both.
+fn Command.sets_nothing(self) -> Bool {
+  self is :set(light) and light.color is none and light.brightness is none
+}
 
 pub fn Command.is_query(self) -> Bool { self is :status(_) | :list_scenes }
 
@@ -45,38 +57,33 @@ pub spec fn Command.reported_lamps(self) -> List<Int>? {
 }
 
 pub data Selection { lamps: List<Int>? }
+pub Selection is Json { null_is_none = false }
 
-pub data SetLight {
-  lamps: List<Int>?,
-  color: ColorChoice?,
-  brightness: Percent?,
-  fade_ms: FadeMs = 0,
-} where color is not none or brightness is not none, "needs a color or a brightness"
-
-pub data SetStartup {
+// What a `set` asks for now, or a `set_startup` for when the power returns.
+pub data LightFields {
   lamps: List<Int>?,
   color: ColorChoice?,
   brightness: Percent?,
   fade_ms: FadeMs = 0,
 }
 
+pub LightFields is Json { null_is_none = false }
+
 pub data SaveScene { name: SceneName, lamps: List<Int>? }
   where lamps is not some([]), "needs at least one lamp"
+
+pub SaveScene is Json { null_is_none = false }
+
+pub data SetAge { lamps: List<Int>?, hours: Hours }
+pub SetAge is Json { null_is_none = false }
+
+pub data SwitchPower { lamps: List<Int>?, on: Bool }
+pub SwitchPower is Json { null_is_none = false }
 
 pub data RecallScene { name: SceneName, fade_ms: FadeMs = 0 }
 pub data DeleteScene { name: SceneName }
 pub data SetAmbient { celsius: Celsius }
-pub data SetAge { lamps: List<Int>?, hours: Hours }
-pub data SwitchPower { lamps: List<Int>?, on: Bool }
 pub data Advance { ms: AdvanceMs }
-
-// An optional field may be left out, but a null is more likely a value that the app has lost.
-pub Selection is Json { null_is_none = false }
-pub SetLight is Json { null_is_none = false }
-pub SetStartup is Json { null_is_none = false }
-pub SaveScene is Json { null_is_none = false }
-pub SetAge is Json { null_is_none = false }
-pub SwitchPower is Json { null_is_none = false }
 
 // Other callers wait while the time is simulated, so one request can skip ten minutes at most.
 pub type AdvanceMs = Int where 0 <= it <= 600_000
@@ -85,20 +92,16 @@ pub type Percent = F64 where 0.0 <= it <= 100.0, "must be 0 to 100"
 pub type UnitNumber = F64 where 0.0 <= it <= 1.0, "must be 0 to 1"
 pub type ColorChoice = xy(UnitNumber, UnitNumber) | kelvin(Kelvin) | rgb(Rgb)
 
-pub fn SetLight.change(self) -> Change { to_change(@color, @brightness) }
-
-pub fn SetStartup.startup(self) -> Startup {
-  Startup { change: to_change(@color, @brightness), fade_ms: @fade_ms }
-}
-
-pub fn SetAmbient.ambient(self) -> Ambient { to_hundredths(@celsius) }
-
-fn to_change(color_choice: ColorChoice?, brightness: Percent?) -> Change {
+pub fn LightFields.change(self) -> Change {
   Change {
-    color: color_choice.map(choice => choice.to_color()),
-    brightness: brightness.map(percent => Brightness(to_hundredths(percent))),
+    color: @color.map(choice => choice.to_color()),
+    brightness: @brightness.map(percent => Brightness(to_hundredths(percent))),
   }
 }
+
+pub fn LightFields.startup(self) -> Startup { Startup { change: @change(), fade_ms: @fade_ms } }
+
+pub fn SetAmbient.ambient(self) -> Ambient { to_hundredths(@celsius) }
 
 fn ColorChoice.to_color(self) -> Color {
   match self {

@@ -25,13 +25,12 @@ fn with_one_null(tree: Tree) -> List<Tree> {
 }
 
 test "a null anywhere in any request is refused, and the id is kept unless it's the null" (
-  id: Int?,
-  command: Command,
+  request: Request,
 ) {
-  datagram = json.encode(Request { id, command: format.Flat { value: command } })
+  datagram = json.encode(request)
   expect parse(datagram) is :valid(_, _)
   for spoiled in with_one_null(json.parse(datagram).tree()) {
-    kept_id = if spoiled.get("id") == Tree.null { none } else { id }
+    kept_id = if spoiled.get("id") == Tree.null { none } else { request.id }
     expect parse(spoiled.json()) is :invalid(told_id, _) and told_id == kept_id
   }
 }

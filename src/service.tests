@@ -1,7 +1,7 @@
 import ./dimmer
 import ./helpers { OnlineReport, online_reports }
 import ./reply
-import ./request { ColorChoice, SetLight }
+import ./request { ColorChoice, LightFields }
 import ./tests/direct { submit }
 
 test "frequent requests don't slow the room's clock" {
@@ -79,7 +79,7 @@ data Step {
 }
 
 fn Step.command(self) -> Command {
-  :set(SetLight {
+  :set(LightFields {
     lamps: none,
     color: if @named is :brightness { none } else { @color },
     brightness: if @named is :color { none } else { F64(@quarters * 25) },

@@ -1,11 +1,10 @@
 // A fresh room between tests. What a reset means for late copies is tested in repeats/.
-import format
 import json
 import tasks
 import server/scenarios { udp_connect_to }
 import ../helpers { online_reports }
 import ../reply { SettingReport, StartupReport }
-import ../request { Command }
+import ../request { Request }
 import ../room { Room }
 import ../service { Shared }
 import ./client {
@@ -156,13 +155,13 @@ test "a reset comes wholly before or after the commands that others send at the 
   })
 }
 
-fn answer_to(command: Command) -> Text {
-  datagram = json.encode(request.Request { id: none, command: format.Flat { value: command } })
-  json.encode(submit(datagram))
+// It leaves out the id, so that nothing is a repeat.
+fn answer_to(command: Request) -> Text {
+  json.encode(submit(json.encode(Request { ..command, id: none })))
 }
 
 // It ends by looking at all that's left, including what only a return of the power shows.
-fn play_test(commands: [Command]) -> List<Text> {
+fn play_test(commands: [Request]) -> List<Text> {
   var answers = commands.map(command => answer_to(command))
   for datagram in [
     `{"op":"status"}`,
@@ -180,8 +179,8 @@ fn play_test(commands: [Command]) -> List<Text> {
 
 test "a test gets a new server's answers after a reset, whatever ran before it" (
   seed: Int,
-  earlier: [Command],
-  commands: [Command],
+  earlier: [Request],
+  commands: [Request],
 ) {
   with Shared = service.new(Room.new(2, seed), true) {
     when_new = play_test(commands)
