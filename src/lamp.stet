@@ -46,6 +46,7 @@ pub fn Lamp.new(edit rng: random.Rng) -> Lamp {
   Lamp { grades: emitter.tabulate(_ => emitter.random_grade(edit rng)) }
 }
 
+// Its color is that of `setting.initial`, written out so that a change to it can't go unnoticed.
 pub spec fn Lamp.is_new(self) -> Bool {
   @has_power
     and @requested() == Setting { color: Color { x: 4599, y: 4106 }, brightness: 0 }
@@ -141,7 +142,8 @@ spec fn Lamp.is_switched(self, before: Lamp, on: Bool, now_ms: Size) -> Bool {
     and @fade.rises_from_dark(before.requested().changed_by(used.change), used.fade_ms)
 }
 
-pub spec fn Lamp.is_powered_as(self, other: Lamp) -> Bool {
+// Whether they have the same power, and would come back from a cut in the same way.
+pub spec fn Lamp.has_power_and_startup_of(self, other: Lamp) -> Bool {
   @has_power == other.has_power
     and @startup == other.startup
     and @last_return_ms == other.last_return_ms

@@ -15,15 +15,18 @@ pub data Busy {}
 pub data Sent { sender: addr.Endpoint, datagram: List<u8> }
 
 // `in_order` has the keys of `times`, oldest first, and `bytes` is the length of their datagrams.
+// `counted` lists them again for the prover, which needs a list to add up. It isn't in the build.
 pub type Recent {
   times: Table<Sent, MonotonicTime> = Table(),
   in_order: Queue<Sent> = Queue(),
   pub readonly bytes: Size = 0,
-  kept: ProofOnly<List<Sent>> = proof_only([]),
+  counted: ProofOnly<List<Sent>> = proof_only([]),
 }
   // The count is of just the commands that are remembered, once each.
-  claim @bytes == @kept.sum(sent => sent.datagram.size)
-  claim every sent: Sent { @kept.count(each => each == sent) == Int(@times.has(sent)) }
+  claim @bytes == @counted.sum(sent => sent.datagram.size)
+  claim every sent: Sent {
+    @counted.count(each => each == sent) == Int(@times.has(sent))
+  }
   claim @bytes <= 16_777_216
 
 pub fn Recent.new() -> Recent { Recent {} }
@@ -70,7 +73,7 @@ pub fn Recent.add(edit self, sent: Sent, now: MonotonicTime) -> Bool fails Busy 
   @times.put(sent, now)
   @in_order.push_back(sent)
   @bytes += sent.datagram.size
-  @kept = proof_only(@kept + [sent])
+  @counted = proof_only(@counted + [sent])
   true
 }
 
@@ -98,5 +101,5 @@ fn Recent.forget_oldest(edit self) {
   oldest = @in_order.pop_front() else panic("there's a command to forget")
   @times.remove(oldest)
   @bytes -= oldest.datagram.size
-  @kept = proof_only(@kept.without(@kept.find(oldest) else 0))
+  @counted = proof_only(@counted.without(@counted.find(oldest) else 0))
 }

@@ -19,7 +19,7 @@ fn padded(id: Int, size: Size) -> Sent {
   sent
 }
 
-test "the limit can be reached but not passed, and a command counts for just its 30 seconds" {
+test "the limit can be reached but not passed, and catching up frees what's 30 seconds old" {
   start = Clock.monotonic()
   var recent = Recent.new()
   expect recent.add(padded(1, 100), start)

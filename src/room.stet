@@ -232,7 +232,7 @@ pub fn Room.advance(edit self, ms: Size) {
   claim every index, before in old @lamps { @lamps[index].fade == before.fade.after(ms) }
 
   // Time alone never switches a lamp's power, or changes how it comes back.
-  claim every index, before in old @lamps { @lamps[index].is_powered_as(before) }
+  claim every index, before in old @lamps { @lamps[index].has_power_and_startup_of(before) }
 
   end = @time_ms + ms
   while @time_ms < end {

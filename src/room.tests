@@ -51,7 +51,8 @@ table Span | ms: FadeMs {
 
 type Order = set(Change, Span) | set_startup(Change, Span) | cut | restore | cycle | wait(Span)
 
-// One lamp's power, in the ticket's words. `since_return_ms` is none until the first return.
+// One lamp's power, as README.md describes it under "Power cuts". `since_return_ms` is none until
+// the first return.
 data Model {
   is_offline: Bool = false,
   requested: Setting = setting.initial,

@@ -1,5 +1,6 @@
 // What a caller asks of a lamp.
 import ./color { Color }
+import ./emitter { Emitter }
 
 pub const full_brightness = 10_000
 
@@ -8,8 +9,9 @@ pub type Brightness = Int where 0 <= it <= full_brightness
 
 pub data Setting { color: Color, brightness: Brightness }
 
-// A new lamp is off, and comes on in warm white.
-pub const initial: Setting = Setting { color: Color { x: 4599, y: 4106 }, brightness: 0 }
+// A new lamp is off, in its warm white emitter's own color. That's near the 2700 K of the factory's
+// startup, but isn't meant to be the same.
+pub const initial: Setting = Setting { color: Emitter.warm_white.color, brightness: 0 }
 
 // A part that's left out keeps its target, and its course to it.
 pub data Change { color: Color?, brightness: Brightness? }

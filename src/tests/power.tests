@@ -186,7 +186,7 @@ test "a lamp keeps its heat through a cut, cools while it's offline, and can be 
   })
 }
 
-test "a lamp that's chosen twice is reached once, and an age reaches it offline but a startup doesn't" {
+test "a lamp that's chosen twice counts once, and offline it's aged but misses a startup" {
   with_room(lamp_count: 6, () => {
     expect ask(`{"op":"power","on":false,"lamps":[2,2]}`).ok
     aged = any_reports(`{"op":"age","hours":700,"lamps":[2,1,2]}`)

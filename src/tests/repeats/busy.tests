@@ -71,7 +71,7 @@ test "a command that's refused for another reason takes up no room" {
   fill_memory()
 }
 
-test "a reset without an id works in a busy room, which stays busy for just its 30 seconds" {
+test "a reset without an id works in a busy room, which stays busy until it catches up at 30 s" {
   fill_memory()
   Clock.time += 29_999ms
   forget_old(Clock.time)
