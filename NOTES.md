@@ -47,6 +47,6 @@ The rules about light and fades are for every lamp that has power.
 - An sRGB color gives only the hue and the saturation, and black is refused.
 - An unknown field is refused. There's no reply to a datagram that's too long, isn't a JSON object with an `op`, is nested very deeply, or has a name twice.
 - 100.64.0.0/10, which carriers and some VPNs use, doesn't count as local, and nor does a global IPv6 address.
-- The 30 seconds for a repeat are real ones, even on a manual clock, and a reset neither ends nor restarts them. They count from when the command's turn began. A repeat's reply shows the room as it is now. A refused command takes up none of the limit, and is tried afresh.
+- A reset doesn't restart a remembered command's 30 seconds, and nor does a repeat.
 - A room holds 150 scenes, whose names have 1 to 64 bytes and are compared exactly. The four that it starts with can be replaced or deleted.
 - Recalling a scene leaves alone the lamps that it wasn't saved from, and reports on every lamp, as `ambient` and `advance` do.

@@ -56,6 +56,17 @@ test "an overheating lamp gives up brightness and not color, and recovers when i
   })
 }
 
+test "the example in README.md gets the answers that it shows" {
+  with_room(lamp_count: 6, () => {
+    _ = set(`"lamps":[1],"color":{"kelvin":4000},"brightness":100,"fade_ms":2000`)
+    seen = [advance(1000), advance(1000), advance(600_000)]
+    expect seen.all(report => report.actual.xy == (0.3804, 0.3766))
+    expect seen.map(report => report.actual.brightness) == [50, 100, 90.07]
+    expect seen.map(report => report.celsius) == [25.12, 25.47, 81.87]
+    expect seen.map(report => report.limited_by) == [none, none, :heat]
+  })
+}
+
 test "lamps warm up while nobody is calling" {
   with_room([], () => {
     _ = ask(`{"op":"set","lamps":[1],"brightness":50}`)
